@@ -1,9 +1,167 @@
 // The state of a combo box whose suggestions arrive while its user keeps typing.
+//
+// It does no input or output and reads no clock. Its caller passes in edits, keys, the time and
+// results, sends the requests that `poll` returns, and draws `field` and `rows()`.
 
 pub module
 
-import ./field
+must only panic explicitly
 
-pub type Field = field.Field
-pub type Edit = field.Edit
-pub type Cause = field.Cause
+import unicode
+import ./field as fields
+import ./group as groups { Group }
+
+pub type Field = fields.Field
+pub type Edit = fields.Edit
+pub type Cause = fields.Cause
+pub type Suggestion<T: Owned> = groups.Suggestion<T>
+pub type Batch<T: Owned> = groups.Batch<T>
+pub type Request = groups.Request
+
+pub data Options {
+  // A title for each source of suggestions, in the popup's order. An empty one gets no heading.
+  groups: List<Text> = [""],
+  // The shortest text that's looked up, in characters as a person sees them.
+  min_length: Size = 1,
+  // How long the user has to pause before a query is sent.
+  delay: Duration = 150ms,
+  // The longest that a query is put off while the user keeps typing.
+  max_delay: Duration = 600ms,
+}
+
+// The times of the first and last edits that no request has been sent for.
+data Burst { first: MonotonicTime, last: MonotonicTime }
+
+pub type ComboBox<T: Owned> {
+  options: Options,
+  groups: List<Group<T>>,
+  // What the text widget should show.
+  pub readonly field: Field,
+  pub readonly is_open: Bool = false,
+  query_number: Size = 0,
+  burst: Burst? = none,
+}
+
+pub fn ComboBox.new(take options: Options = Options {}) -> ComboBox<T> {
+  ComboBox {
+    groups: options.groups.map(title => Group<T> { title }),
+    options,
+    field: Field.with_caret_at_end(""),
+  }
+}
+
+// Takes an edit that the user made to the field as it was shown.
+pub fn ComboBox.apply(edit self, change: Edit, now: MonotonicTime) {
+  edited = @field.edited(change)
+  is_long_enough = @is_long_enough(edited.text)
+  if edited.text != @field.text {
+    @start_query(keeps_rows: is_long_enough)
+    @burst = if is_long_enough { Burst { first: @burst?.first else now, last: now } } else { none }
+  }
+
+  @field = edited
+  @is_open = is_long_enough
+}
+
+// Returns the requests that are due, each of them once. Answer each with `receive` or
+// `report_failure`.
+pub fn ComboBox.poll(edit self, now: MonotonicTime) -> List<Request> {
+  var requests = List<Request>()
+  if @next_poll_in(now) != 0s { return requests }
+  @burst = none
+  for index, edit group in @groups {
+    if group.ask(index, @field.text, @query_number) is some(request) { requests.push(request) }
+  }
+
+  requests
+}
+
+// Returns how long to wait before calling `poll`, or none if there's nothing to ask for. Any other
+// call may change the answer.
+pub fn ComboBox.next_poll_in(self, now: MonotonicTime) -> Duration? {
+  if not @is_open or not @groups.any(group => group.status == :wanted) { return none }
+  burst = @burst else return 0s
+  due = min(burst.last + @options.delay, burst.first + @options.max_delay)
+  max(due - now, 0s)
+}
+
+// Takes the answer to one of this box's requests, however late it is. Returns false, and changes
+// nothing, if the group has something newer or this request was answered already.
+pub fn ComboBox.receive(edit self, request: Request, take batch: Batch<T>) -> Bool {
+  require @could_have_sent(request)
+
+  edit group = @groups[request.group]
+  if not group.expects(request) { return false }
+  group.store(request, batch)
+  if request.query_number == @query_number { group.status = :answered }
+  true
+}
+
+// Records that one of this box's requests failed or timed out. The group keeps its older options.
+pub fn ComboBox.report_failure(edit self, request: Request) {
+  require @could_have_sent(request)
+
+  if @is_awaited(request) { @groups[request.group].status = :failed }
+}
+
+// Whether this is the request that its group is waiting for. The caller may cancel any other.
+pub fn ComboBox.is_awaited(self, request: Request) -> Bool {
+  require @could_have_sent(request)
+
+  group = @groups[request.group]
+  request.query_number == @query_number and group.status == :waiting and group.expects(request)
+}
+
+pub fn ComboBox.could_have_sent(self, request: Request) -> Bool {
+  request.group < @groups.size and request.query_number <= @query_number
+}
+
+// Keeping the last query's rows until new ones arrive stops the popup from flickering.
+fn ComboBox.start_query(edit self, keeps_rows: Bool) {
+  @query_number += 1
+  for edit group in @groups {
+    group.status = :wanted
+    if not keeps_rows { group.clear(@query_number) }
+  }
+}
+
+fn ComboBox.is_long_enough(self, text: Str) -> Bool {
+  unicode.grapheme_count(text) >= @options.min_length
+}
+
+// A line of the popup. The numbers are positions in `Options.groups`.
+pub type Row<T: Owned> = heading(Str) | option(OptionRow<T>) | loading(Size) | failed(Size)
+
+pub data OptionRow<T: Owned> {
+  text: Str,
+  value: read T,
+  // Whether it was found for text that the user has changed since.
+  is_stale: Bool,
+}
+
+// Returns the popup's rows from the top. If the popup is open and has none, nothing was found.
+pub fn ComboBox.rows(self) -> List<Row<T>> {
+  var rows = List<Row<T>>()
+  if not @is_open { return rows }
+  for index, group in @groups {
+    footer: Row<T>? = match group.status {
+      :wanted | :waiting => :loading(index)
+      :failed => :failed(index)
+      :answered => none
+    }
+
+    if group.suggestions.is_empty() and footer is none { continue }
+    if not group.title.is_empty() { rows.push(:heading(group.title)) }
+    for suggestion in group.suggestions {
+      rows.push(:option(OptionRow {
+        text: suggestion.text,
+        value: suggestion.value,
+        is_stale: group.query_number != @query_number,
+      }))
+    }
+
+    if footer is some(row) { rows.push(row) }
+  }
+
+  rows
+}

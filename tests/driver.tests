@@ -1,0 +1,47 @@
+// Drives a combo box as its caller would, through the public calls alone.
+import ../combobox { Batch, ComboBox, Edit, Options, Request, Suggestion }
+import ../helpers { drawn }
+
+pub data Driver { box: ComboBox<Text>, now: MonotonicTime }
+
+pub fn Driver.new(options: Options = Options {}) -> Driver {
+  Driver { box: ComboBox<Text>.new(options), now: Clock.monotonic() }
+}
+
+pub fn Driver.apply(edit self, change: Edit) { @box.apply(change, @now) }
+pub fn Driver.insert(edit self, text: Str) { @apply(:insert(text)) }
+
+// Lets time pass, and returns the requests that are then due.
+pub fn Driver.wait(edit self, time: Duration = 1s) -> List<Request> {
+  @now += time
+  @box.poll(@now)
+}
+
+// Types some text, and returns the first group's request for it.
+pub fn Driver.ask(edit self, text: Str) -> Request {
+  @insert(text)
+  @wait()[0]
+}
+
+pub fn Driver.answer(edit self, request: Request, texts: [Str]) {
+  _ = @box.receive(request, batch(texts))
+}
+
+// Each option's text is also its id.
+pub fn batch(texts: [Str]) -> Batch<Text> {
+  Batch { suggestions: texts.map(text => Suggestion<Text> { id: text, text, value: "<{text}>" }) }
+}
+
+pub fn Driver.field(self) -> Text { drawn(@box.field) }
+
+// A stale option is followed by a question mark.
+pub fn Driver.popup(self) -> Text {
+  lines: List<Text> = @box.rows().map(row => match row {
+    :heading(title) => "{title}:"
+    :option(option) => "{option.text}{if option.is_stale { "?" } else { "" }}"
+    :loading(_) => "(loading)"
+    :failed(_) => "(failed)"
+  })
+
+  lines.join(" ")
+}

@@ -1,0 +1,59 @@
+import ../combobox { Options }
+import ./driver { Driver }
+
+test "a query is sent once, when the user pauses" {
+  var driver = Driver()
+  expect driver.box.next_poll_in(driver.now) is none
+  driver.insert("p")
+  expect driver.wait(100ms).is_empty()
+  driver.insert("a")
+  expect driver.box.next_poll_in(driver.now) == 150ms
+  expect driver.wait(149ms).is_empty()
+  expect driver.wait(1ms).map(request => request.query) == ["pa"]
+  expect driver.box.next_poll_in(driver.now) is none and driver.wait().is_empty()
+}
+
+test "someone who never pauses still gets suggestions" {
+  var driver = Driver(), sizes = List<Int>()
+  for _ in 0..13 {
+    driver.insert("a")
+    for request in driver.wait(100ms) { sizes.push(request.query.size) }
+  }
+
+  expect sizes == [6, 12]
+}
+
+test "either delay can be zero or endless" {
+  var eager = Driver(Options { delay: 0s }), patient = Driver(Options { max_delay: forever })
+  eager.insert("a")
+  expect eager.wait(0s).size == 1
+  for _ in 0..100 {
+    patient.insert("a")
+    expect patient.wait(100ms).is_empty()
+  }
+
+  expect patient.wait(50ms).size == 1
+}
+
+test "text that's too short isn't looked up" {
+  var driver = Driver(Options { min_length: 2 })
+  driver.insert("e\u{301}")
+  expect not driver.box.is_open and driver.wait().is_empty()
+  expect driver.ask("t").query == "e\u{301}t" and driver.box.is_open
+}
+
+test "each group is asked separately" {
+  var driver = Driver(Options { groups: ["Recent", "Places"] })
+  driver.insert("p")
+  expect driver.wait().map(request => request.group) == [0, 1]
+}
+
+test "a request is awaited until it's answered or the text changes" {
+  var driver = Driver()
+  first = driver.ask("p")
+  expect driver.box.is_awaited(first)
+  second = driver.ask("a")
+  expect not driver.box.is_awaited(first) and driver.box.is_awaited(second)
+  driver.answer(second, [])
+  expect not driver.box.is_awaited(second)
+}

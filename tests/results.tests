@@ -1,0 +1,93 @@
+import ../combobox { Batch, ComboBox, Options, Suggestion }
+import ./driver { Driver, batch }
+
+test "results for an older query don't replace newer ones" {
+  var driver = Driver()
+  older = driver.ask("p")
+  driver.answer(driver.ask("a"), ["Paris"])
+  expect not driver.box.receive(older, batch(["Perth"]))
+  expect driver.popup() == "Paris"
+}
+
+test "a query is still older if it has the same text" {
+  var driver = Driver()
+  older = driver.ask("p")
+  driver.insert("x")
+  driver.apply(:backspace)
+  driver.answer(driver.wait()[0], ["Paris"])
+  driver.answer(older, ["Perth"])
+  expect driver.popup() == "Paris"
+}
+
+test "outdated results are shown as stale until newer ones arrive" {
+  var driver = Driver()
+  older = driver.ask("p")
+  newer = driver.ask("a")
+  driver.answer(older, ["Perth"])
+  expect driver.popup() == "Perth? (loading)"
+  driver.answer(newer, [])
+  expect driver.popup() == "" and driver.box.is_open
+}
+
+test "a request's second answer is ignored" {
+  var driver = Driver()
+  request = driver.ask("p")
+  expect driver.box.receive(request, batch(["Paris"]))
+  expect not driver.box.receive(request, batch(["Perth"]))
+  driver.box.report_failure(request)
+  expect driver.popup() == "Paris"
+}
+
+test "results from before the field was emptied never come back" {
+  var driver = Driver()
+  driver.answer(driver.ask("p"), ["Perth"])
+  late = driver.ask("a")
+  driver.apply(:backspace)
+  driver.apply(:backspace)
+  driver.insert("r")
+  driver.answer(late, ["Paris"])
+  expect driver.popup() == "(loading)"
+}
+
+test "groups keep their order, whichever answers first, and an empty one has no heading" {
+  var driver = Driver(Options { groups: ["Recent", "Shops", "Places"] })
+  driver.insert("p")
+  requests = driver.wait()
+  driver.answer(requests[2], ["Paris"])
+  expect driver.popup() == "Recent: (loading) Shops: (loading) Places: Paris"
+  driver.answer(requests[1], [])
+  driver.answer(requests[0], ["Perth"])
+  expect driver.popup() == "Recent: Perth Places: Paris"
+}
+
+test "only the current request's failure is shown, and it isn't sent again by itself" {
+  var driver = Driver()
+  driver.answer(driver.ask("p"), ["Perth"])
+  older = driver.ask("a")
+  newer = driver.ask("r")
+  driver.box.report_failure(older)
+  expect driver.popup() == "Perth? (loading)"
+  driver.box.report_failure(newer)
+  expect driver.popup() == "Perth? (failed)" and driver.wait().is_empty()
+
+  // The answer may still turn up after its caller has given up on it.
+  driver.answer(newer, ["Paris"])
+  expect driver.popup() == "Paris"
+}
+
+test "an id that's repeated is listed once" {
+  var driver = Driver()
+  driver.answer(driver.ask("p"), ["Paris", "Perth", "Paris"])
+  expect driver.popup() == "Paris Perth"
+}
+
+unique type Voucher { code: Int }
+
+test "a value needn't be one that can be copied or compared" {
+  var box = ComboBox<Voucher>.new(Options { delay: 0s })
+  box.apply(:insert("s"), Clock.monotonic())
+  request = box.poll(Clock.monotonic())[0]
+  suggestion = Suggestion { id: "1", text: "Sale", value: Voucher { code: 7 } }
+  expect box.receive(request, Batch { suggestions: [suggestion] })
+  expect box.rows()[0] is :option(row) and row.value.code == 7
+}
