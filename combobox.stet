@@ -10,6 +10,7 @@ must only panic explicitly
 import unicode
 import ./field as fields
 import ./group as groups { Group }
+import ./navigation
 
 pub type Field = fields.Field
 pub type Edit = fields.Edit
@@ -17,6 +18,7 @@ pub type Cause = fields.Cause
 pub type Suggestion<T: Owned> = groups.Suggestion<T>
 pub type Batch<T: Owned> = groups.Batch<T>
 pub type Request = groups.Request
+pub type OptionKey = groups.OptionKey
 
 pub data Options {
   // A title for each source of suggestions, in the popup's order. An empty one gets no heading.
@@ -29,6 +31,14 @@ pub data Options {
   max_delay: Duration = 600ms,
 }
 
+pub type Key = up | down | escape | left | right | home | end
+
+// What a key did. One that's ignored is the caller's to use, as Escape may be to close a dialog.
+pub type Outcome = ignored | handled
+
+// Where the field's text came from.
+pub type Showing = typed | preview
+
 // The times of the first and last edits that no request has been sent for.
 data Burst { first: MonotonicTime, last: MonotonicTime }
 
@@ -37,6 +47,10 @@ pub type ComboBox<T: Owned> {
   groups: List<Group<T>>,
   // What the text widget should show.
   pub readonly field: Field,
+  // The field as the user left it. This is the query, and what Escape restores.
+  pub readonly typed: Field,
+  pub readonly showing: Showing = :typed,
+  pub readonly highlight: OptionKey? = none,
   pub readonly is_open: Bool = false,
   query_number: Size = 0,
   burst: Burst? = none,
@@ -47,20 +61,66 @@ pub fn ComboBox.new(take options: Options = Options {}) -> ComboBox<T> {
     groups: options.groups.map(title => Group<T> { title }),
     options,
     field: Field.with_caret_at_end(""),
+    typed: Field.with_caret_at_end(""),
   }
 }
 
-// Takes an edit that the user made to the field as it was shown.
+// Takes an edit that the user made to the field as it was shown. What's left of a preview then
+// counts as typed.
 pub fn ComboBox.apply(edit self, change: Edit, now: MonotonicTime) {
   edited = @field.edited(change)
   is_long_enough = @is_long_enough(edited.text)
-  if edited.text != @field.text {
+  if edited.text != @typed.text {
     @start_query(keeps_rows: is_long_enough)
     @burst = if is_long_enough { Burst { first: @burst?.first else now, last: now } } else { none }
   }
 
-  @field = edited
+  @typed = edited
+  @show_typed()
   @is_open = is_long_enough
+}
+
+// Takes a selection that the user made with a pointer or in a text widget. Returns false, and
+// changes nothing, if an offset is outside the field's text or inside a character.
+pub fn ComboBox.select(edit self, anchor: Int, caret: Int) -> Bool {
+  @move_caret(Field.of(@field.text, anchor, caret) else return false)
+  true
+}
+
+pub fn ComboBox.press(edit self, key: Key) -> Outcome {
+  match key {
+    :up | :down => {
+      @open()
+      if not @is_open { return :ignored }
+      @move_highlight(is_down: key == :down)
+    }
+    :escape => {
+      if not @is_open { return :ignored }
+      @close()
+    }
+    :left => @move_caret(@field.moved(:left))
+    :right => @move_caret(@field.moved(:right))
+    :home => @move_caret(@field.moved(:home))
+    :end => @move_caret(@field.moved(:end))
+  }
+
+  :handled
+}
+
+// Opens the popup, if the text is long enough. Whatever is missing or failed is then due at once.
+pub fn ComboBox.open(edit self) {
+  if @is_open or not @is_long_enough(@typed.text) { return }
+  @is_open = true
+  @burst = none
+  for edit group in @groups {
+    if group.status == :failed { group.status = :wanted }
+  }
+}
+
+// Closes the popup and restores what was typed. Call it when the field loses the focus.
+pub fn ComboBox.close(edit self) {
+  @show_typed()
+  @is_open = false
 }
 
 // Returns the requests that are due, each of them once. Answer each with `receive` or
@@ -70,7 +130,7 @@ pub fn ComboBox.poll(edit self, now: MonotonicTime) -> List<Request> {
   if @next_poll_in(now) != 0s { return requests }
   @burst = none
   for index, edit group in @groups {
-    if group.ask(index, @field.text, @query_number) is some(request) { requests.push(request) }
+    if group.ask(index, @typed.text, @query_number) is some(request) { requests.push(request) }
   }
 
   requests
@@ -94,6 +154,7 @@ pub fn ComboBox.receive(edit self, request: Request, take batch: Batch<T>) -> Bo
   if not group.expects(request) { return false }
   group.store(request, batch)
   if request.query_number == @query_number { group.status = :answered }
+  if @highlight is some(key) and @find(key) is none { @highlight = none }
   true
 }
 
@@ -116,6 +177,43 @@ pub fn ComboBox.could_have_sent(self, request: Request) -> Bool {
   request.group < @groups.size and request.query_number <= @query_number
 }
 
+// Returns the option itself, if it's still listed.
+pub fn ComboBox.find(self, key: OptionKey) -> read Suggestion<T>? {
+  group = try @groups.get(key.group)
+  group.suggestions[try group.find(key.id)]
+}
+
+fn ComboBox.show_typed(edit self) {
+  @field = @typed
+  @showing = :typed
+  @highlight = none
+}
+
+// Moving the caret in a preview isn't typing, so Escape can still undo the preview.
+fn ComboBox.move_caret(edit self, take moved: Field) {
+  if @showing == :typed { @typed = moved }
+  @field = moved
+}
+
+// The typed text lies between the last option and the first.
+fn ComboBox.move_highlight(edit self, is_down: Bool) {
+  place = if is_down {
+    navigation.next(@groups, @highlight)
+  } else {
+    navigation.previous(@groups, @highlight)
+  }
+
+  (group, index) = place else {
+    @show_typed()
+    return
+  }
+
+  suggestion = @groups[group].suggestions[index]
+  @highlight = OptionKey { group, id: suggestion.id }
+  @field = Field.with_caret_at_end(suggestion.text)
+  @showing = :preview
+}
+
 // Keeping the last query's rows until new ones arrive stops the popup from flickering.
 fn ComboBox.start_query(edit self, keeps_rows: Bool) {
   @query_number += 1
@@ -133,8 +231,10 @@ fn ComboBox.is_long_enough(self, text: Str) -> Bool {
 pub type Row<T: Owned> = heading(Str) | option(OptionRow<T>) | loading(Size) | failed(Size)
 
 pub data OptionRow<T: Owned> {
+  key: OptionKey,
   text: Str,
   value: read T,
+  is_highlighted: Bool,
   // Whether it was found for text that the user has changed since.
   is_stale: Bool,
 }
@@ -153,7 +253,10 @@ pub fn ComboBox.rows(self) -> List<Row<T>> {
     if group.suggestions.is_empty() and footer is none { continue }
     if not group.title.is_empty() { rows.push(:heading(group.title)) }
     for suggestion in group.suggestions {
+      key = OptionKey { group: index, id: suggestion.id }
       rows.push(:option(OptionRow {
+        is_highlighted: @highlight == key,
+        key,
         text: suggestion.text,
         value: suggestion.value,
         is_stale: group.query_number != @query_number,

@@ -19,6 +19,9 @@ pub type Request {
 
 pub Request is Equal
 
+// Names an option wherever it is in the list, since late results can move it to another row.
+pub data OptionKey { group: Size, id: Text }
+
 // How far the group has got with the current query.
 internal type Status = wanted | waiting | answered | failed
 
@@ -56,6 +59,10 @@ internal fn Group.clear(edit self, query_number: Size) {
   @query_number = query_number
   @has_answer = false
   @suggestions.clear()
+}
+
+internal fn Group.find(self, id: Str) -> Size? {
+  @suggestions.find_where(suggestion => suggestion.id == id)
 }
 
 // Two rows with one id would both be highlighted, so only the first is kept.

@@ -1,5 +1,5 @@
 // Drives a combo box as its caller would, through the public calls alone.
-import ../combobox { Batch, ComboBox, Edit, Options, Request, Suggestion }
+import ../combobox { Batch, ComboBox, Edit, Key, Options, Request, Suggestion }
 import ../helpers { drawn }
 
 pub data Driver { box: ComboBox<Text>, now: MonotonicTime }
@@ -10,6 +10,7 @@ pub fn Driver.new(options: Options = Options {}) -> Driver {
 
 pub fn Driver.apply(edit self, change: Edit) { @box.apply(change, @now) }
 pub fn Driver.insert(edit self, text: Str) { @apply(:insert(text)) }
+pub fn Driver.press(edit self, key: Key) { _ = @box.press(key) }
 
 // Lets time pass, and returns the requests that are then due.
 pub fn Driver.wait(edit self, time: Duration = 1s) -> List<Request> {
@@ -34,11 +35,14 @@ pub fn batch(texts: [Str]) -> Batch<Text> {
 
 pub fn Driver.field(self) -> Text { drawn(@box.field) }
 
-// A stale option is followed by a question mark.
+// The highlighted option is drawn as ">Paris", and a stale one as "Paris?".
 pub fn Driver.popup(self) -> Text {
   lines: List<Text> = @box.rows().map(row => match row {
     :heading(title) => "{title}:"
-    :option(option) => "{option.text}{if option.is_stale { "?" } else { "" }}"
+    :option(option) => {
+      pointer = if option.is_highlighted { ">" } else { "" }
+      "{pointer}{option.text}{if option.is_stale { "?" } else { "" }}"
+    }
     :loading(_) => "(loading)"
     :failed(_) => "(failed)"
   })
