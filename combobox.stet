@@ -8,6 +8,7 @@ pub module
 must only panic explicitly
 
 import unicode
+import ./completion
 import ./field as fields
 import ./group as groups { Group }
 import ./navigation
@@ -29,6 +30,8 @@ pub data Options {
   delay: Duration = 150ms,
   // The longest that a query is put off while the user keeps typing.
   max_delay: Duration = 600ms,
+  // Whether typed text is completed in the field from a suggestion that begins with it.
+  completes_inline: Bool = true,
 }
 
 pub type Key = up | down | escape | left | right | home | end
@@ -37,7 +40,7 @@ pub type Key = up | down | escape | left | right | home | end
 pub type Outcome = ignored | handled
 
 // Where the field's text came from.
-pub type Showing = typed | preview
+pub type Showing = typed | completion | preview
 
 // The times of the first and last edits that no request has been sent for.
 data Burst { first: MonotonicTime, last: MonotonicTime }
@@ -52,6 +55,8 @@ pub type ComboBox<T: Owned> {
   pub readonly showing: Showing = :typed,
   pub readonly highlight: OptionKey? = none,
   pub readonly is_open: Bool = false,
+  // Whether the user's last action was to type at the end of the text.
+  may_complete: Bool = false,
   query_number: Size = 0,
   burst: Burst? = none,
 }
@@ -65,8 +70,8 @@ pub fn ComboBox.new(take options: Options = Options {}) -> ComboBox<T> {
   }
 }
 
-// Takes an edit that the user made to the field as it was shown. What's left of a preview then
-// counts as typed.
+// Takes an edit that the user made to the field as it was shown. What's left of a preview or a
+// completion then counts as typed.
 pub fn ComboBox.apply(edit self, change: Edit, now: MonotonicTime) {
   edited = @field.edited(change)
   is_long_enough = @is_long_enough(edited.text)
@@ -75,9 +80,16 @@ pub fn ComboBox.apply(edit self, change: Edit, now: MonotonicTime) {
     @burst = if is_long_enough { Burst { first: @burst?.first else now, last: now } } else { none }
   }
 
+  @may_complete =
+    @options.completes_inline and is_long_enough and completion.is_invited(@field, change, edited)
+
+  // Typing through a completion stays with its option, even if a better one has arrived since.
+  preferred = @highlight
   @typed = edited
   @show_typed()
   @is_open = is_long_enough
+  if preferred is some(key) and @complete_with(key) { return }
+  @complete_with_first()
 }
 
 // Takes a selection that the user made with a pointer or in a text widget. Returns false, and
@@ -120,6 +132,7 @@ pub fn ComboBox.open(edit self) {
 // Closes the popup and restores what was typed. Call it when the field loses the focus.
 pub fn ComboBox.close(edit self) {
   @show_typed()
+  @may_complete = false
   @is_open = false
 }
 
@@ -154,7 +167,7 @@ pub fn ComboBox.receive(edit self, request: Request, take batch: Batch<T>) -> Bo
   if not group.expects(request) { return false }
   group.store(request, batch)
   if request.query_number == @query_number { group.status = :answered }
-  if @highlight is some(key) and @find(key) is none { @highlight = none }
+  @follow_highlight()
   true
 }
 
@@ -189,14 +202,54 @@ fn ComboBox.show_typed(edit self) {
   @highlight = none
 }
 
-// Moving the caret in a preview isn't typing, so Escape can still undo the preview.
+// Brings the highlight and the completion into line with a list that has changed.
+fn ComboBox.follow_highlight(edit self) {
+  if @showing == :completion {
+    @field = @typed
+    @showing = :typed
+  }
+
+  if @highlight is some(key) and @find(key) is not none {
+    _ = @complete_with(key)
+  } else {
+    @highlight = none
+    @complete_with_first()
+  }
+}
+
+fn ComboBox.complete_with_first(edit self) {
+  if @may_complete and completion.first_match(@typed.text, @groups) is some(key) {
+    _ = @complete_with(key)
+  }
+}
+
+// Returns false, and changes nothing, if this option can't complete the typed text now.
+fn ComboBox.complete_with(edit self, key: OptionKey) -> Bool {
+  if not @may_complete { return false }
+  suggestion = @find(key) else return false
+  rest = completion.remainder(@typed.text, suggestion.text) else return false
+  @field = completion.completed(@typed.text, rest)
+  @showing = :completion
+  @highlight = key
+  true
+}
+
+// Moving the caret isn't typing, so it turns a completion into a preview that Escape can undo.
 fn ComboBox.move_caret(edit self, take moved: Field) {
-  if @showing == :typed { @typed = moved }
+  // Text widgets echo each selection that they're given, and may lose its direction.
+  if @showing == :completion and moved.start() == @field.start() and moved.end() == @field.end() {
+    return
+  }
+
+  if moved == @field { return }
+  if @showing == :typed { @typed = moved } else { @showing = :preview }
   @field = moved
+  @may_complete = false
 }
 
 // The typed text lies between the last option and the first.
 fn ComboBox.move_highlight(edit self, is_down: Bool) {
+  @may_complete = false
   place = if is_down {
     navigation.next(@groups, @highlight)
   } else {

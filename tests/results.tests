@@ -6,7 +6,7 @@ test "results for an older query don't replace newer ones" {
   older = driver.ask("p")
   driver.answer(driver.ask("a"), ["Paris"])
   expect not driver.box.receive(older, batch(["Perth"]))
-  expect driver.popup() == "Paris"
+  expect driver.popup() == ">Paris"
 }
 
 test "a query is still older if it has the same text" {
@@ -35,7 +35,7 @@ test "a request's second answer is ignored" {
   expect driver.box.receive(request, batch(["Paris"]))
   expect not driver.box.receive(request, batch(["Perth"]))
   driver.box.report_failure(request)
-  expect driver.popup() == "Paris"
+  expect driver.popup() == ">Paris"
 }
 
 test "results from before the field was emptied never come back" {
@@ -54,10 +54,10 @@ test "groups keep their order, whichever answers first, and an empty one has no 
   driver.insert("p")
   requests = driver.wait()
   driver.answer(requests[2], ["Paris"])
-  expect driver.popup() == "Recent: (loading) Shops: (loading) Places: Paris"
+  expect driver.popup() == "Recent: (loading) Shops: (loading) Places: >Paris"
   driver.answer(requests[1], [])
   driver.answer(requests[0], ["Perth"])
-  expect driver.popup() == "Recent: Perth Places: Paris"
+  expect driver.popup() == "Recent: Perth Places: >Paris"
 }
 
 test "only the current request's failure is shown, and it isn't sent again by itself" {
@@ -72,13 +72,13 @@ test "only the current request's failure is shown, and it isn't sent again by it
 
   // The answer may still turn up after its caller has given up on it.
   driver.answer(newer, ["Paris"])
-  expect driver.popup() == "Paris"
+  expect driver.popup() == ">Paris"
 }
 
 test "an id that's repeated is listed once" {
   var driver = Driver()
   driver.answer(driver.ask("p"), ["Paris", "Perth", "Paris"])
-  expect driver.popup() == "Paris Perth"
+  expect driver.popup() == ">Paris Perth"
 }
 
 unique type Voucher { code: Int }

@@ -1,0 +1,55 @@
+// Decides when typed text may be completed, and with what.
+
+must only panic explicitly
+
+import unicode
+import ./field { Edit, Field }
+import ./group { Group, OptionKey }
+
+// Only typing at the end of the text invites a completion. The sizes are checked as well as the
+// cause, because some on-screen keyboards report a deletion as typing.
+internal fn is_invited(before: Field, change: Edit, after: Field) -> Bool {
+  kept = before.text[..before.start()]
+  change is :insert(_) | :native(_, :typing)
+    and before.end() == before.text.size
+    and after.start() == after.text.size
+    and after.text.size > kept.size
+    and after.text.starts_with(kept)
+}
+
+internal fn first_match<T: Owned>(typed: Str, groups: [Group<T>]) -> OptionKey? {
+  for index, group in groups {
+    for suggestion in group.suggestions {
+      if remainder(typed, suggestion.text) is not none {
+        return OptionKey { group: index, id: suggestion.id }
+      }
+    }
+  }
+
+  none
+}
+
+// Returns the rest of a suggestion that begins with the typed text. It compares whole graphemes, so
+// that the rest never starts with an accent that would attach itself to what was typed.
+internal fn remainder(typed: Str, suggestion: Str) -> Str? {
+  from suggestion
+
+  var offered = unicode.graphemes(suggestion)
+  for grapheme in unicode.graphemes(typed) {
+    if not looks_alike(grapheme, try offered.next()) { return none }
+  }
+
+  offered.rest
+}
+
+// Case doesn't count, and nor does whether an accent is a character of its own.
+fn looks_alike(a: Str, b: Str) -> Bool {
+  if a.is_ascii() and b.is_ascii() { return a.equals_no_case_ascii(b) }
+  unicode.fold_simple(unicode.nfd(a)) == unicode.fold_simple(unicode.nfd(b))
+}
+
+// The added text is selected, so that the next key replaces it.
+internal fn completed(typed: Str, rest: Str) -> Field {
+  text = typed + rest
+  Field { anchor: typed.size, caret: text.size, text }
+}

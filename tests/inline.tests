@@ -1,0 +1,120 @@
+import ../combobox { Cause, Edit, Options }
+import ../helpers { parse_field }
+import ./driver { Driver, batch }
+
+// The field shows "pa[ris]".
+fn completing() -> Driver {
+  var driver = Driver()
+  driver.answer(driver.ask("pa"), ["Le Parc", "Paris", "Parma"])
+  driver
+}
+
+test "the first option that begins with the typed text completes it" {
+  driver = completing()
+  expect driver.field() == "pa[ris]" and driver.box.typed.text == "pa"
+  expect driver.popup() == "Le Parc >Paris Parma" and driver.box.showing == :completion
+}
+
+test "typing on completes at once from what's listed, and asks only for what was typed" {
+  var driver = completing()
+  driver.insert("r")
+  expect driver.field() == "par[is]"
+  driver.insert("m")
+  expect driver.field() == "parm[a]" and driver.wait()[0].query == "parm"
+  driver.insert("a")
+  expect driver.field() == "parma|" and driver.popup() == "Le Parc? Paris? >Parma? (loading)"
+  driver.insert("x")
+  expect driver.field() == "parmax|" and driver.box.highlight is none
+}
+
+test "deleting a completion leaves the typed text, and asks for nothing" {
+  var driver = completing()
+  driver.apply(each(Edit.backspace, Edit.delete, Edit.insert("")))
+  expect driver.field() == "pa|" and driver.box.highlight is none and driver.wait().is_empty()
+}
+
+test "results that follow a deletion don't complete, until the user types again" {
+  var driver = Driver()
+  driver.insert("par")
+  driver.apply(:backspace)
+  driver.answer(driver.wait()[0], ["Paris"])
+  expect driver.field() == "pa|" and driver.popup() == "Paris"
+  driver.insert("r")
+  expect driver.field() == "par[is]"
+}
+
+test "a widget's deletion doesn't complete, even if it's reported as typing" {
+  var driver = completing()
+  drawing = each("pa|", "p|")
+  driver.apply(:native(parse_field(drawing), each(Cause.all)))
+  expect driver.field() == drawing
+}
+
+test "of a widget's other edits, only typing completes" {
+  var driver = completing()
+  cause = each(Cause.all)
+  driver.apply(:native(parse_field("par|"), cause))
+  expect driver.field() == if cause == :typing { "par[is]" } else { "par|" }
+}
+
+test "pasting, or typing before the end, doesn't complete" {
+  var pasting = completing(), inserting = completing()
+  pasting.apply(:paste("r"))
+  expect pasting.field() == "par|"
+  inserting.apply(:native(parse_field("p|r"), :other))
+  inserting.insert("a")
+  expect inserting.field() == "pa|r"
+}
+
+test "a better option that arrives late doesn't take over the completion" {
+  var driver = completing()
+  driver.answer(driver.ask("r"), ["Parish", "Paris"])
+  expect driver.field() == "par[is]" and driver.popup() == "Parish >Paris"
+  driver.insert("i")
+  expect driver.field() == "pari[s]"
+}
+
+test "a completion is replaced or withdrawn when its option is dropped" {
+  var driver = completing()
+  driver.answer(driver.ask("r"), ["Parma"])
+  expect driver.field() == "par[ma]"
+  driver.answer(driver.ask("m"), ["Le Parme"])
+  expect driver.field() == "parm|" and driver.box.highlight is none
+}
+
+test "an option that's renamed keeps the highlight, though it may no longer complete" {
+  var driver = completing(), renamed = batch(["Parma", "Paris"])
+  renamed.suggestions[1].text = "Lutetia"
+  expect driver.box.receive(driver.ask("r"), renamed)
+  expect driver.field() == "par|" and driver.popup() == "Parma >Lutetia"
+}
+
+test "a widget's echo of the completion's selection changes nothing" {
+  var driver = completing()
+  expect driver.box.select(2, 5) and driver.box.select(5, 2)
+  expect driver.box.showing == :completion
+}
+
+test "moving the caret keeps the completed text, which Escape can still undo" {
+  var driver = completing()
+  driver.press(:right)
+  expect driver.field() == "paris|" and driver.popup() == "Le Parc >Paris Parma"
+  driver.press(:escape)
+  expect driver.field() == "pa|"
+}
+
+test "Escape restores the typed text, and late results leave it alone" {
+  var driver = completing()
+  late = driver.ask("r")
+  if each(true, false) { driver.press(:down) }
+  driver.press(:escape)
+  driver.box.open()
+  driver.answer(late, ["Paris"])
+  expect driver.field() == "par|"
+}
+
+test "completion can be turned off" {
+  var driver = Driver(Options { completes_inline: false })
+  driver.answer(driver.ask("pa"), ["Paris"])
+  expect driver.field() == "pa|" and driver.popup() == "Paris"
+}
