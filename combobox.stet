@@ -34,10 +34,20 @@ pub data Options {
   completes_inline: Bool = true,
 }
 
-pub type Key = up | down | escape | left | right | home | end
+pub type Key = up | down | enter | tab | escape | left | right | home | end
 
 // What a key did. One that's ignored is the caller's to use, as Escape may be to close a dialog.
-pub type Outcome = ignored | handled
+pub type Outcome = ignored | handled | accepted
+
+// The user either chose an option, or entered text of their own.
+pub type Accepted<T: Owned> = option(Suggestion<T>) | free_text(Text)
+
+pub fn Accepted.text(self) -> Str {
+  match self {
+    :option(suggestion) => suggestion.text
+    :free_text(text) => text
+  }
+}
 
 // Where the field's text came from.
 pub type Showing = typed | completion | preview
@@ -55,6 +65,8 @@ pub type ComboBox<T: Owned> {
   pub readonly showing: Showing = :typed,
   pub readonly highlight: OptionKey? = none,
   pub readonly is_open: Bool = false,
+  // This is cleared when the typed text changes, so it never disagrees with it.
+  pub readonly accepted: Accepted<T>? = none,
   // Whether the user's last action was to type at the end of the text.
   may_complete: Bool = false,
   query_number: Size = 0,
@@ -106,6 +118,18 @@ pub fn ComboBox.press(edit self, key: Key) -> Outcome {
       if not @is_open { return :ignored }
       @move_highlight(is_down: key == :down)
     }
+    :enter | :tab => {
+      if @highlight is some(highlighted) and @choose(highlighted) { return :accepted }
+
+      // A second Enter mustn't turn the option that the first accepted into plain text.
+      if @showing == :typed and (key == :tab or @accepted is not none) {
+        @close()
+        return :ignored
+      }
+
+      @accept(:free_text(@field.text))
+      return :accepted
+    }
     :escape => {
       if not @is_open { return :ignored }
       @close()
@@ -117,6 +141,28 @@ pub fn ComboBox.press(edit self, key: Key) -> Outcome {
   }
 
   :handled
+}
+
+// Accepts an option, as a click on its row does. Returns false, and changes nothing, if late
+// results have dropped it since the row was drawn.
+pub fn ComboBox.choose(edit self, key: OptionKey) -> Bool {
+  (group, index) = navigation.place_of(@groups, key) else return false
+  @accept(:option(@groups[group].suggestions.remove(index)))
+  true
+}
+
+// Fills in a value as though the user had accepted it, such as one that a form was saved with.
+pub fn ComboBox.accept(edit self, take value: Accepted<T>) {
+  @reset(value.text())
+  @accepted = value
+}
+
+// Replaces the text, closes the popup, and forgets the options and what was accepted.
+pub fn ComboBox.reset(edit self, text: Str = "") {
+  @typed = Field.with_caret_at_end(text)
+  @close()
+  @start_query(keeps_rows: false)
+  @burst = none
 }
 
 // Opens the popup, if the text is long enough. Whatever is missing or failed is then due at once.
@@ -270,6 +316,7 @@ fn ComboBox.move_highlight(edit self, is_down: Bool) {
 // Keeping the last query's rows until new ones arrive stops the popup from flickering.
 fn ComboBox.start_query(edit self, keeps_rows: Bool) {
   @query_number += 1
+  @accepted = none
   for edit group in @groups {
     group.status = :wanted
     if not keeps_rows { group.clear(@query_number) }

@@ -49,3 +49,11 @@ pub fn Driver.popup(self) -> Text {
 
   lines.join(" ")
 }
+
+// An option is drawn as its value, which is in angle brackets.
+pub fn Driver.accepted(self) -> Text? {
+  match try @box.accepted {
+    :option(suggestion) => suggestion.value
+    :free_text(text) => text
+  }
+}

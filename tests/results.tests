@@ -90,4 +90,6 @@ test "a value needn't be one that can be copied or compared" {
   suggestion = Suggestion { id: "1", text: "Sale", value: Voucher { code: 7 } }
   expect box.receive(request, Batch { suggestions: [suggestion] })
   expect box.rows()[0] is :option(row) and row.value.code == 7
+  expect box.press(:enter) == :accepted
+  expect box.accepted is some(:option(sale)) and sale.value.code == 7
 }
