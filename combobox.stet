@@ -170,9 +170,16 @@ pub fn ComboBox.open(edit self) {
   if @is_open or not @is_long_enough(@typed.text) { return }
   @is_open = true
   @burst = none
-  for edit group in @groups {
-    if group.status == :failed { group.status = :wanted }
-  }
+  for edit group in @groups { group.retry() }
+}
+
+// Wants a group's next page, or another try at what failed. Call it when its `more` or `failed` row
+// is clicked, or when its `more` row scrolls into view.
+pub fn ComboBox.load_more(edit self, group: Size) {
+  require group < @groups.size
+
+  @groups[group].retry()
+  @groups[group].want_next_page()
 }
 
 // Closes the popup and restores what was typed. Call it when the field loses the focus.
@@ -297,7 +304,7 @@ fn ComboBox.move_caret(edit self, take moved: Field) {
 fn ComboBox.move_highlight(edit self, is_down: Bool) {
   @may_complete = false
   place = if is_down {
-    navigation.next(@groups, @highlight)
+    navigation.next(@groups, @highlight) else @place_to_wait_at()
   } else {
     navigation.previous(@groups, @highlight)
   }
@@ -311,6 +318,13 @@ fn ComboBox.move_highlight(edit self, is_down: Bool) {
   @highlight = OptionKey { group, id: suggestion.id }
   @field = Field.with_caret_at_end(suggestion.text)
   @showing = :preview
+  if index == @groups[group].suggestions.size - 1 { @groups[group].want_next_page() }
+}
+
+// Down stops at the last option if there's another page, or holding the key would skip that page.
+fn ComboBox.place_to_wait_at(self) -> (Size, Size)? {
+  (group, index) = try navigation.place_of(@groups, @highlight)
+  if @groups[group].goes_on(@query_number) { (group, index) } else { none }
 }
 
 // Keeping the last query's rows until new ones arrive stops the popup from flickering.
@@ -328,7 +342,12 @@ fn ComboBox.is_long_enough(self, text: Str) -> Bool {
 }
 
 // A line of the popup. The numbers are positions in `Options.groups`.
-pub type Row<T: Owned> = heading(Str) | option(OptionRow<T>) | loading(Size) | failed(Size)
+pub type Row<T: Owned> =
+  | heading(Str)
+  | option(OptionRow<T>)
+  | loading(Size)
+  | more(Size)
+  | failed(Size)
 
 pub data OptionRow<T: Owned> {
   key: OptionKey,
@@ -347,7 +366,7 @@ pub fn ComboBox.rows(self) -> List<Row<T>> {
     footer: Row<T>? = match group.status {
       :wanted | :waiting => :loading(index)
       :failed => :failed(index)
-      :answered => none
+      :answered => if group.next_page is none { none } else { :more(index) }
     }
 
     if group.suggestions.is_empty() and footer is none { continue }

@@ -6,15 +6,18 @@ must only panic explicitly
 // field shows for it.
 pub data Suggestion<T: Owned> { id: Text, text: Text, value: T }
 
-// The answer to one Request.
-pub data Batch<T: Owned> { suggestions: List<Suggestion<T>> }
+// The answer to one Request. If the source has more, `next_page` is its cursor or offset for them.
+pub data Batch<T: Owned> { suggestions: List<Suggestion<T>>, next_page: Text? = none }
 
 // Asks the caller to look up a query in one group's source. It comes back with the answer.
 pub type Request {
   pub readonly group: Size,
   pub readonly query: Text,
+  // The last batch's `next_page`, or none to ask for the first.
+  pub readonly page: Text?,
   // A later query has a higher number, even if its text is the same as an earlier one's.
   pub readonly query_number: Size,
+  pub readonly page_index: Size,
 }
 
 pub Request is Equal
@@ -22,7 +25,7 @@ pub Request is Equal
 // Names an option wherever it is in the list, since late results can move it to another row.
 pub data OptionKey { group: Size, id: Text }
 
-// How far the group has got with the current query.
+// How far the group has got with the current query, or with the page of it that was last wanted.
 internal type Status = wanted | waiting | answered | failed
 
 internal data Group<T: Owned> {
@@ -30,7 +33,8 @@ internal data Group<T: Owned> {
   status: Status = :wanted,
   // The query that the suggestions are for, which may be older than the current one.
   query_number: Size = 0,
-  has_answer: Bool = false,
+  page_count: Size = 0,
+  next_page: Text? = none,
   suggestions: List<Suggestion<T>> = [],
 }
 
@@ -38,26 +42,46 @@ internal data Group<T: Owned> {
 internal fn Group.ask(edit self, group: Size, query: Str, query_number: Size) -> Request? {
   if @status != :wanted { return none }
   @status = :waiting
-  Request { group, query, query_number }
+  if @query_number == query_number {
+    Request { group, query, query_number, page: @next_page, page_index: @page_count }
+  } else {
+    Request { group, query, query_number, page: none, page_index: 0 }
+  }
+}
+
+internal fn Group.want_next_page(edit self) {
+  if @status == :answered and @next_page is not none { @status = :wanted }
+}
+
+internal fn Group.retry(edit self) {
+  if @status == :failed { @status = :wanted }
+}
+
+// Whether the options for this query go on past those that are listed, and can be fetched.
+internal fn Group.goes_on(self, query_number: Size) -> Bool {
+  @query_number == query_number and @next_page is not none and @status != :failed
 }
 
 // An answer to an outdated query is still better than an even older one, or someone who types
 // faster than the source responds would see nothing new until they stopped.
 internal fn Group.expects(self, request: Request) -> Bool {
-  request.query_number > @query_number
-    or (request.query_number == @query_number and not @has_answer)
+  if request.query_number == @query_number { return request.page_index == @page_count }
+  request.query_number > @query_number and request.page_index == 0
 }
 
 internal fn Group.store(edit self, request: Request, take batch: Batch<T>) {
-  @query_number = request.query_number
-  @has_answer = true
-  @suggestions = without_repeats(take batch.suggestions)
+  if request.query_number != @query_number { @clear(request.query_number) }
+  @page_count += 1
+  @next_page = batch.next_page
+  @suggestions.append(take batch.suggestions)
+  drop_repeats(edit @suggestions)
 }
 
 // Empties the group, and shuts out the answers to all queries before this one.
 internal fn Group.clear(edit self, query_number: Size) {
   @query_number = query_number
-  @has_answer = false
+  @page_count = 0
+  @next_page = none
   @suggestions.clear()
 }
 
@@ -65,9 +89,8 @@ internal fn Group.find(self, id: Str) -> Size? {
   @suggestions.find_where(suggestion => suggestion.id == id)
 }
 
-// Two rows with one id would both be highlighted, so only the first is kept.
-fn without_repeats<T: Owned>(take suggestions: List<Suggestion<T>>) -> List<Suggestion<T>> {
-  var seen = Set<Text>(), kept = take suggestions
-  kept.retain(suggestion => seen.add(suggestion.id))
-  kept
+// Pages can overlap, and two rows with one id would both be highlighted, so only the first is kept.
+fn drop_repeats<T: Owned>(edit suggestions: List<Suggestion<T>>) {
+  var seen = Set<Text>()
+  suggestions.retain(suggestion => seen.add(suggestion.id))
 }

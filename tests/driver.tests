@@ -44,6 +44,7 @@ pub fn Driver.popup(self) -> Text {
       "{pointer}{option.text}{if option.is_stale { "?" } else { "" }}"
     }
     :loading(_) => "(loading)"
+    :more(_) => "(more)"
     :failed(_) => "(failed)"
   })
 

@@ -1,0 +1,63 @@
+import ../combobox { Batch, Request }
+import ./driver { Driver, batch }
+
+fn page(texts: [Str], next_page: Str) -> Batch<Text> { Batch { ..batch(texts), next_page } }
+
+// Returns a box that lists one page, and the request that it answered.
+fn with_first_page() -> (Driver, Request) {
+  var driver = Driver()
+  request = driver.ask("x")
+  expect driver.box.receive(request, page(["one", "two"], "after two"))
+  (driver, request)
+}
+
+test "the next page is asked for when the highlight reaches the last option" {
+  var driver = with_first_page().0
+  driver.press(:down)
+  expect driver.popup() == ">one two (more)" and driver.wait().is_empty()
+  driver.press(:down)
+  request = driver.wait(0s)[0]
+  expect request.query == "x" and request.page == "after two"
+
+  driver.press(:down)
+  expect driver.popup() == "one >two (loading)" and driver.wait().is_empty()
+  driver.answer(request, ["two", "three"])
+  expect driver.popup() == "one >two three"
+  driver.press(:down)
+  driver.press(:down)
+  expect driver.field() == "x|" and driver.wait().is_empty()
+}
+
+test "a page that fails can be tried again, and doesn't hold up the highlight" {
+  var driver = with_first_page().0
+  driver.press(:up)
+  driver.box.report_failure(driver.wait(0s)[0])
+  driver.press(:down)
+  expect driver.popup() == "one two (failed)"
+  driver.box.load_more(0)
+  again = driver.wait(0s)[0]
+  expect again.page == "after two"
+  driver.answer(again, ["three"])
+  expect driver.popup() == "one two three"
+}
+
+test "an earlier page's second answer or failure isn't taken for the next page's" {
+  (start, first) = with_first_page()
+  var driver = start
+  driver.box.load_more(0)
+  second = driver.wait(0s)[0]
+  driver.answer(first, ["other"])
+  driver.box.report_failure(first)
+  expect driver.popup() == "one two (loading)" and driver.box.is_awaited(second)
+}
+
+test "a new query starts from its first page, and an old query's page isn't added to it" {
+  var driver = with_first_page().0
+  driver.box.load_more(0)
+  late = driver.wait(0s)[0]
+  request = driver.ask("y")
+  expect request.page is none
+  driver.answer(request, ["new"])
+  driver.answer(late, ["three"])
+  expect driver.popup() == "new"
+}
