@@ -86,8 +86,13 @@ pub fn ComboBox.new(take options: Options = Options {}) -> ComboBox<T> {
 // completion then counts as typed.
 pub fn ComboBox.apply(edit self, change: Edit, now: MonotonicTime) {
   edited = @field.edited(change)
+
+  // Text widgets also report the changes that their program made, which the user didn't type.
+  if edited == @field { return }
+
   is_long_enough = @is_long_enough(edited.text)
   if edited.text != @typed.text {
+    @accepted = none
     @start_query(keeps_rows: is_long_enough)
     @burst = if is_long_enough { Burst { first: @burst?.first else now, last: now } } else { none }
   }
@@ -160,6 +165,7 @@ pub fn ComboBox.accept(edit self, take value: Accepted<T>) {
 // Replaces the text, closes the popup, and forgets the options and what was accepted.
 pub fn ComboBox.reset(edit self, text: Str = "") {
   @typed = Field.with_caret_at_end(text)
+  @accepted = none
   @close()
   @start_query(keeps_rows: false)
   @burst = none
@@ -330,7 +336,6 @@ fn ComboBox.place_to_wait_at(self) -> (Size, Size)? {
 // Keeping the last query's rows until new ones arrive stops the popup from flickering.
 fn ComboBox.start_query(edit self, keeps_rows: Bool) {
   @query_number += 1
-  @accepted = none
   for edit group in @groups {
     group.status = :wanted
     if not keeps_rows { group.clear(@query_number) }

@@ -118,3 +118,13 @@ test "completion can be turned off" {
   driver.answer(driver.ask("pa"), ["Paris"])
   expect driver.field() == "pa|" and driver.popup() == "Paris"
 }
+
+test "an edit that changes nothing doesn't turn a completion or a preview into typed text" {
+  var driver = completing()
+  driver.apply(:native(driver.box.field, each(Cause.all)))
+  expect driver.field() == "pa[ris]" and driver.box.typed.text == "pa"
+  driver.press(:down)
+  driver.apply(:delete)
+  driver.press(:escape)
+  expect driver.field() == "pa|"
+}
