@@ -72,8 +72,20 @@ pub type ComboBox<T: Owned> {
   query_number: Size = 0,
   burst: Burst? = none,
 }
+  claim every pub method {
+    if (old self).is_valid() { @is_valid() }
+  }
+
+  // No group ever goes back to an older query.
+  claim every pub method {
+    if (old self).is_valid() {
+      @query_number >= old @query_number and @moved_on_from(old self)
+    }
+  }
 
 pub fn ComboBox.new(take options: Options = Options {}) -> ComboBox<T> {
+  claim result.is_valid()
+
   ComboBox {
     groups: options.groups.map(title => Group<T> { title }),
     options,
@@ -85,6 +97,8 @@ pub fn ComboBox.new(take options: Options = Options {}) -> ComboBox<T> {
 // Takes an edit that the user made to the field as it was shown. What's left of a preview or a
 // completion then counts as typed.
 pub fn ComboBox.apply(edit self, change: Edit, now: MonotonicTime) {
+  claim if @typed.text != old @typed.text { @query_number > old @query_number }
+
   edited = @field.edited(change)
 
   // Text widgets also report the changes that their program made, which the user didn't type.
@@ -182,7 +196,7 @@ pub fn ComboBox.open(edit self) {
 // Wants a group's next page, or another try at what failed. Call it when its `more` or `failed` row
 // is clicked, or when its `more` row scrolls into view.
 pub fn ComboBox.load_more(edit self, group: Size) {
-  require group < @groups.size
+  require group < @group_count()
 
   @groups[group].retry()
   @groups[group].want_next_page()
@@ -198,6 +212,10 @@ pub fn ComboBox.close(edit self) {
 // Returns the requests that are due, each of them once. Answer each with `receive` or
 // `report_failure`.
 pub fn ComboBox.poll(edit self, now: MonotonicTime) -> List<Request> {
+  claim every request in result {
+    request.query == @typed.text and request.query_number == @query_number
+  }
+
   var requests = List<Request>()
   if @next_poll_in(now) != 0s { return requests }
   @burst = none
@@ -221,6 +239,20 @@ pub fn ComboBox.next_poll_in(self, now: MonotonicTime) -> Duration? {
 // nothing, if the group has something newer or this request was answered already.
 pub fn ComboBox.receive(edit self, request: Request, take batch: Batch<T>) -> Bool {
   require @could_have_sent(request)
+
+  spec before = old @groups[request.group]
+
+  // Results for an older query never replace newer ones, and a newer query's are always taken.
+  claim if request.query_number < before.query_number { not result }
+  claim if request.query_number > before.query_number and request.page_index == 0 { result }
+  claim if result { @groups[request.group].query_number == request.query_number }
+  claim if not result { identical(self, old self) }
+  claim every index, group in old @groups {
+    index == request.group or identical(@groups[index], group)
+  }
+
+  // Late results never move the highlight off an option that is still listed.
+  claim if old @highlight is some(key) and @is_listed(key) { @highlight == key }
 
   edit group = @groups[request.group]
   if not group.expects(request) { return false }
@@ -248,6 +280,8 @@ pub fn ComboBox.is_awaited(self, request: Request) -> Bool {
 pub fn ComboBox.could_have_sent(self, request: Request) -> Bool {
   request.group < @groups.size and request.query_number <= @query_number
 }
+
+pub fn ComboBox.group_count(self) -> Size { @groups.size }
 
 // Returns the option itself, if it's still listed.
 pub fn ComboBox.find(self, key: OptionKey) -> read Suggestion<T>? {
@@ -391,4 +425,27 @@ pub fn ComboBox.rows(self) -> List<Row<T>> {
   }
 
   rows
+}
+
+// The claims above are written in terms of these definitions, which are never compiled.
+
+// This holds of a new box, and every public method keeps it.
+pub spec fn ComboBox.is_valid(self) -> Bool {
+  (every group in @groups { group.query_number <= @query_number })
+    and (if @highlight is some(key) { @is_listed(key) })
+}
+
+pub spec fn ComboBox.is_listed(self, key: OptionKey) -> Bool {
+  key.group < @groups.size
+    and any suggestion in @groups[key.group].suggestions { suggestion.id == key.id }
+}
+
+// Whether the request's group lists the options for its query, or for a later one.
+pub spec fn ComboBox.has_reached(self, request: Request) -> Bool {
+  request.group < @groups.size and @groups[request.group].query_number >= request.query_number
+}
+
+spec fn ComboBox.moved_on_from(self, earlier: ComboBox<T>) -> Bool {
+  @groups.size == earlier.groups.size
+    and every index, group in earlier.groups { @groups[index].query_number >= group.query_number }
 }

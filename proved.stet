@@ -1,0 +1,59 @@
+// Rules about several calls, each as a function that makes them. This file is only here for its
+// proofs, and the package's users can't import it.
+import ./combobox { Batch, ComboBox, Edit, Key, OptionKey, Request }
+
+// Whatever can happen to a box, apart from an edit.
+pub type Event =
+  | key(Key)
+  | select(Int, Int)
+  | choose(OptionKey)
+  | reset(Text)
+  | open
+  | close
+  | load_more(Size)
+  | poll(MonotonicTime)
+  | answer(Request, Batch<Text>)
+  | failure(Request)
+
+pub type Step = change(Edit, MonotonicTime) | other(Event)
+
+fn handle(edit box: ComboBox<Text>, event: Event) {
+  match event {
+    :key(key) => _ = box.press(key)
+    :select(anchor, caret) => _ = box.select(anchor, caret)
+    :choose(key) => _ = box.choose(key)
+    :reset(text) => box.reset(text)
+    :open => box.open()
+    :close => box.close()
+    :load_more(group) => if group < box.group_count() { box.load_more(group) }
+    :poll(now) => _ = box.poll(now)
+    :answer(request, batch) => if box.could_have_sent(request) { _ = box.receive(request, batch) }
+    :failure(request) => if box.could_have_sent(request) { box.report_failure(request) }
+  }
+}
+
+// Once a query's results have arrived, an older query's are refused, whatever happens in between.
+pub fn takes_older_after_newer(
+  edit box: ComboBox<Text>,
+  newer: Request,
+  older: Request,
+  batch: Batch<Text>,
+  steps: [Step],
+) -> Bool {
+  proved require box.is_valid()
+  require box.could_have_sent(newer), newer.page_index == 0
+  require older.group == newer.group, older.query_number < newer.query_number
+  claim not result
+
+  _ = box.receive(newer, batch)
+  for step in steps {
+    invariant box.is_valid() and box.could_have_sent(newer) and box.has_reached(newer)
+
+    match step {
+      :change(change, now) => box.apply(change, now)
+      :other(event) => handle(edit box, event)
+    }
+  }
+
+  box.receive(older, batch)
+}
