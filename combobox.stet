@@ -83,6 +83,11 @@ pub type ComboBox<T: Owned> {
     }
   }
 
+  // Only an edit can start a completion.
+  claim every pub method except [apply] {
+    if (old self).is_valid() and not old @may_complete { @is_done_completing() }
+  }
+
 pub fn ComboBox.new(take options: Options = Options {}) -> ComboBox<T> {
   claim result.is_valid()
 
@@ -97,7 +102,15 @@ pub fn ComboBox.new(take options: Options = Options {}) -> ComboBox<T> {
 // Takes an edit that the user made to the field as it was shown. What's left of a preview or a
 // completion then counts as typed.
 pub fn ComboBox.apply(edit self, change: Edit, now: MonotonicTime) {
+  spec expected = (old @field).edited(change)
+
+  claim if expected == old @field { identical(self, old self) } else { @typed == expected }
   claim if @typed.text != old @typed.text { @query_number > old @query_number }
+
+  // Deleting text never triggers completion, whatever the edit calls itself.
+  claim if expected != old @field and is_deletion(old @field, change) {
+    @field == @typed and @is_done_completing()
+  }
 
   edited = @field.edited(change)
 
@@ -126,11 +139,24 @@ pub fn ComboBox.apply(edit self, change: Edit, now: MonotonicTime) {
 // Takes a selection that the user made with a pointer or in a text widget. Returns false, and
 // changes nothing, if an offset is outside the field's text or inside a character.
 pub fn ComboBox.select(edit self, anchor: Int, caret: Int) -> Bool {
+  claim if (old self).is_valid() { @typed.text == old @typed.text }
+  claim if old @showing != :typed { @typed == old @typed }
+
   @move_caret(Field.of(@field.text, anchor, caret) else return false)
   true
 }
 
 pub fn ComboBox.press(edit self, key: Key) -> Outcome {
+  // A preview doesn't touch what was typed, and Escape restores it.
+  claim if key is :up | :down | :escape { @typed == old @typed }
+  claim if result != :accepted and old @showing != :typed { @typed == old @typed }
+  claim if key == :escape and (old self).is_valid() { @field == old @typed and not @is_open }
+
+  // The option that's accepted is the one that was highlighted.
+  claim if key is :enter | :tab and (old self).is_valid() and old @highlight is some(shown) {
+    result == :accepted and @has_accepted((old self).find(shown))
+  }
+
   match key {
     :up | :down => {
       @open()
@@ -165,6 +191,9 @@ pub fn ComboBox.press(edit self, key: Key) -> Outcome {
 // Accepts an option, as a click on its row does. Returns false, and changes nothing, if late
 // results have dropped it since the row was drawn.
 pub fn ComboBox.choose(edit self, key: OptionKey) -> Bool {
+  claim result == (old self).is_listed(key)
+  claim if result { @has_accepted((old self).find(key)) } else { identical(self, old self) }
+
   (group, index) = navigation.place_of(@groups, key) else return false
   @accept(:option(@groups[group].suggestions.remove(index)))
   true
@@ -254,6 +283,10 @@ pub fn ComboBox.receive(edit self, request: Request, take batch: Batch<T>) -> Bo
   // Late results never move the highlight off an option that is still listed.
   claim if old @highlight is some(key) and @is_listed(key) { @highlight == key }
 
+  // They can change a completion, but nothing that the user did.
+  claim @typed == old @typed and @is_open == old @is_open and identical(@accepted, old @accepted)
+  claim if (old self).is_valid() and old @showing == :preview { @field == old @field }
+
   edit group = @groups[request.group]
   if not group.expects(request) { return false }
   group.store(request, batch)
@@ -285,6 +318,9 @@ pub fn ComboBox.group_count(self) -> Size { @groups.size }
 
 // Returns the option itself, if it's still listed.
 pub fn ComboBox.find(self, key: OptionKey) -> read Suggestion<T>? {
+  claim (result is not none) == @is_listed(key)
+  claim if result is some(found) { found.id == key.id }
+
   group = try @groups.get(key.group)
   group.suggestions[try group.find(key.id)]
 }
@@ -433,6 +469,38 @@ pub fn ComboBox.rows(self) -> List<Row<T>> {
 pub spec fn ComboBox.is_valid(self) -> Bool {
   (every group in @groups { group.query_number <= @query_number })
     and (if @highlight is some(key) { @is_listed(key) })
+    and (if not @is_open {
+      @showing == :typed and @highlight is none and not @may_complete
+    })
+    and (if @accepted is some(value) { value.text() == @typed.text })
+    and match @showing {
+      :typed => @field == @typed
+      :completion => @may_complete and @highlight is not none and @selects_only_added_text()
+      :preview => not @may_complete
+    }
+}
+
+spec fn ComboBox.selects_only_added_text(self) -> Bool {
+  @field.text.starts_with(@typed.text)
+    and @field.anchor == @typed.text.size
+    and @field.caret == @field.text.size
+}
+
+pub spec fn ComboBox.is_done_completing(self) -> Bool {
+  not @may_complete and @showing != :completion
+}
+
+// The edit says that it deletes, or it leaves no more than the text that wasn't selected.
+pub spec fn is_deletion(before: Field, change: Edit) -> Bool {
+  match change {
+    :backspace | :delete | :native(_, :deleting) => true
+    :insert(text) | :paste(text) => text.size == 0
+    :native(after, _) => after.text.size <= before.text.size - (before.anchor - before.caret).abs()
+  }
+}
+
+spec fn ComboBox.has_accepted(self, expected: Suggestion<T>?) -> Bool {
+  @accepted is some(:option(option)) and identical(some(option), expected)
 }
 
 pub spec fn ComboBox.is_listed(self, key: OptionKey) -> Bool {

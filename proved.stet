@@ -1,6 +1,6 @@
 // Rules about several calls, each as a function that makes them. This file is only here for its
 // proofs, and the package's users can't import it.
-import ./combobox { Batch, ComboBox, Edit, Key, OptionKey, Request }
+import ./combobox { Batch, ComboBox, Edit, Key, OptionKey, Request, is_deletion }
 
 // Whatever can happen to a box, apart from an edit.
 pub type Event =
@@ -56,4 +56,45 @@ pub fn takes_older_after_newer(
   }
 
   box.receive(older, batch)
+}
+
+// After a deletion, nothing is completed until the next edit, whatever results arrive.
+pub fn delete_then_handle(
+  edit box: ComboBox<Text>,
+  deletion: Edit,
+  now: MonotonicTime,
+  events: [Event],
+) {
+  proved require box.is_valid() and is_deletion(box.field, deletion)
+  claim if box.showing == :completion { (old box.field).edited(deletion) == old box.field }
+
+  if box.field.edited(deletion) == box.field { return }
+  box.apply(deletion, now)
+  for event in events {
+    invariant box.is_valid() and box.is_done_completing()
+
+    handle(edit box, event)
+  }
+}
+
+// Escape restores what was typed, after any number of previews, requests and answers.
+pub fn browse_then_escape(edit box: ComboBox<Text>, events: [Event]) {
+  proved require box.is_valid()
+  claim box.field == old box.typed
+
+  for event in events {
+    invariant box.is_valid() and box.typed == old box.typed
+
+    is_browsing = match event {
+      :key(:up | :down | :escape) | :open | :close | :load_more(_) => true
+      :poll(_) | :answer(_, _) | :failure(_) => true
+      // In the typed text itself, these would move the caret that Escape restores.
+      :key(:left | :right | :home | :end) | :select(_, _) => box.showing != :typed
+      :key(:enter | :tab) | :choose(_) | :reset(_) => false
+    }
+
+    if is_browsing { handle(edit box, event) }
+  }
+
+  _ = box.press(:escape)
 }
