@@ -83,7 +83,7 @@ pub type ComboBox<T: Owned> {
     }
   }
 
-  // Only an edit can start a completion.
+  // Once completion has stopped, only an edit can allow it again.
   claim every pub method except [apply] {
     if (old self).is_valid() and not old @may_complete { @is_done_completing() }
   }
@@ -319,7 +319,9 @@ pub fn ComboBox.group_count(self) -> Size { @groups.size }
 // Returns the option itself, if it's still listed.
 pub fn ComboBox.find(self, key: OptionKey) -> read Suggestion<T>? {
   claim (result is not none) == @is_listed(key)
-  claim if result is some(found) { found.id == key.id }
+  claim if result is some(found) {
+    found.id == key.id and any listed in @groups[key.group].suggestions { identical(listed, found) }
+  }
 
   group = try @groups.get(key.group)
   group.suggestions[try group.find(key.id)]
