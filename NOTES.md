@@ -12,3 +12,19 @@
 4. Escape from a preview restores exactly what I typed, and where my caret was.
 5. Results never change what I typed, a preview or what I accepted, and never reopen a popup that I closed.
 6. What I accept is the option that I saw highlighted, and it stops counting once I change the text.
+
+## Other rules that a user would notice
+- An older query's options stay listed, marked as stale, until newer ones arrive, even if the newer request fails. They can complete the text and be accepted.
+- Text that's too short to look up closes the popup and forgets its options, and so does accepting a value.
+- A closed popup asks for nothing. Up or Down opens it, and moves the highlight if it has options.
+- A failed request is sent again only when the popup is reopened or `load_more` is called.
+- Only typing at the end of the text completes it. Pasting and composing with an input method don't.
+- The first option that begins with the typed text completes it and is highlighted. The match ignores case, but not accents. The typed letters keep their case until the option is accepted.
+- Typing on through a completion stays with the same option for as long as it matches.
+- Editing a preview or a completion makes what's left of it the typed text. Moving the caret in one doesn't, so Escape still undoes it.
+- An edit that changes neither the text nor the selection is ignored.
+- Backspace, Delete, Left and Right work on whole characters, as a person sees them.
+- The arrows go from the last option to the typed text, and then to the first. Reaching a group's last option fetches its next page, and Down waits for that page at the bottom of the popup.
+- Escape also closes the popup. Losing the focus does the same as Escape.
+- With nothing highlighted, Enter accepts the field's text, even if it's empty, unless a value is accepted already. Tab does so only for a preview.
+- An id that's repeated within a group is listed once, where it first came.
