@@ -33,6 +33,11 @@ pub fn batch(texts: [Str]) -> Batch<Text> {
   Batch { suggestions: texts.map(text => Suggestion<Text> { id: text, text, value: "<{text}>" }) }
 }
 
+// Each pair is an option's id and its text, and its value names the id.
+pub fn batch_with_ids(pairs: [(Str, Str)]) -> Batch<Text> {
+  Batch { suggestions: pairs.map(((id, text)) => Suggestion<Text> { id, text, value: "<{id}>" }) }
+}
+
 pub fn Driver.field(self) -> Text { drawn(@box.field) }
 
 // The highlighted option is drawn as ">Paris", and a stale one as "Paris?".

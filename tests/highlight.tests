@@ -1,5 +1,5 @@
 import ../combobox { Key, Options }
-import ./driver { Driver }
+import ./driver { Driver, batch_with_ids }
 
 test "the arrows preview each option in turn, and then what was typed" {
   var driver = Driver(Options { groups: ["A", "B", "C", "D"] })
@@ -18,6 +18,25 @@ test "the arrows preview each option in turn, and then what was typed" {
   }
 
   expect driver.wait().is_empty()
+}
+
+test "a preview shows its option's text, and not its id" {
+  var driver = Driver()
+  expect driver.box.receive(driver.ask("x"), batch_with_ids([("fr-75", "Paris")]))
+  driver.press(each(Key.down, Key.up))
+  expect driver.field() == "Paris|" and driver.box.highlight?.id == "fr-75"
+}
+
+test "a preview lasts while a delayed query is sent, and when that fails" {
+  var driver = Driver()
+  driver.answer(driver.ask("x"), ["one"])
+  driver.insert("y")
+  driver.press(:down)
+  request = driver.wait()[0]
+  expect request.query == "xy"
+  expect driver.field() == "one|" and driver.popup() == ">one? (loading)"
+  driver.box.report_failure(request)
+  expect driver.field() == "one|" and driver.popup() == ">one? (failed)"
 }
 
 test "the highlight follows its option when late results move it" {

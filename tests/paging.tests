@@ -1,4 +1,4 @@
-import ../combobox { Batch, Request }
+import ../combobox { Batch, Options, Request }
 import ./driver { Driver, batch }
 
 fn page(texts: [Str], next_page: Str) -> Batch<Text> { Batch { ..batch(texts), next_page } }
@@ -60,4 +60,25 @@ test "a new query starts from its first page, and an old query's page isn't adde
   driver.answer(request, ["new"])
   driver.answer(late, ["three"])
   expect driver.popup() == "new"
+}
+
+test "scrolling to the next page leaves a preview alone" {
+  var driver = with_first_page().0
+  driver.press(:down)
+  driver.box.load_more(0)
+  expect driver.field() == "one|" and driver.popup() == ">one two (loading)"
+}
+
+test "a row at the end of a group names that group, so a click on it asks the right source" {
+  var driver = Driver(Options { groups: ["", "", "", ""] })
+  driver.insert("x")
+  requests = driver.wait()
+  driver.answer(requests[0], [])
+  driver.box.report_failure(requests[1])
+  expect driver.box.receive(requests[2], page([], "2"))
+  expect driver.box.rows() is [:failed(1), :more(2), :loading(3)]
+
+  clicked = each(1, 2)
+  driver.box.load_more(clicked)
+  expect driver.wait(0s).map(request => request.group) == [clicked]
 }

@@ -1,5 +1,5 @@
 import ../combobox { Batch, ComboBox, Options, Suggestion }
-import ./driver { Driver, batch }
+import ./driver { Driver, batch, batch_with_ids }
 
 test "results for an older query don't replace newer ones" {
   var driver = Driver()
@@ -79,6 +79,16 @@ test "an id that's repeated is listed once" {
   var driver = Driver()
   driver.answer(driver.ask("p"), ["Paris", "Perth", "Paris"])
   expect driver.popup() == ">Paris Perth"
+}
+
+test "options are told apart by their ids, and not by how they read" {
+  var driver = Driver()
+  found = batch_with_ids([("1", "Main St"), ("2", "Main St"), ("1", "High St")])
+  expect driver.box.receive(driver.ask("x"), found)
+  driver.press(:up)
+  expect driver.popup() == "Main St >Main St"
+  driver.press(:enter)
+  expect driver.accepted() == "<2>"
 }
 
 unique type Voucher { code: Int }
