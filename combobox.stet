@@ -216,6 +216,8 @@ pub fn ComboBox.reset(edit self, text: Str = "") {
 
 // Opens the popup, if the text is long enough. Whatever is missing or failed is then due at once.
 pub fn ComboBox.open(edit self) {
+  claim @field == old @field and @typed == old @typed and @highlight == old @highlight
+
   if @is_open or not @is_long_enough(@typed.text) { return }
   @is_open = true
   @burst = none
@@ -226,6 +228,7 @@ pub fn ComboBox.open(edit self) {
 // is clicked, or when its `more` row scrolls into view.
 pub fn ComboBox.load_more(edit self, group: Size) {
   require group < @group_count()
+  claim @differs_only_in_requests(old self)
 
   @groups[group].retry()
   @groups[group].want_next_page()
@@ -233,6 +236,8 @@ pub fn ComboBox.load_more(edit self, group: Size) {
 
 // Closes the popup and restores what was typed. Call it when the field loses the focus.
 pub fn ComboBox.close(edit self) {
+  claim @field == old @typed and @typed == old @typed and not @is_open
+
   @show_typed()
   @may_complete = false
   @is_open = false
@@ -241,6 +246,7 @@ pub fn ComboBox.close(edit self) {
 // Returns the requests that are due, each of them once. Answer each with `receive` or
 // `report_failure`.
 pub fn ComboBox.poll(edit self, now: MonotonicTime) -> List<Request> {
+  claim @differs_only_in_requests(old self)
   claim every request in result {
     request.query == @typed.text and request.query_number == @query_number
   }
@@ -285,7 +291,9 @@ pub fn ComboBox.receive(edit self, request: Request, take batch: Batch<T>) -> Bo
 
   // They can change a completion, but nothing that the user did.
   claim @typed == old @typed and @is_open == old @is_open and identical(@accepted, old @accepted)
-  claim if (old self).is_valid() and old @showing == :preview { @field == old @field }
+  claim if (old self).is_valid() and old @showing == :preview {
+    @field == old @field and @showing == :preview
+  }
 
   edit group = @groups[request.group]
   if not group.expects(request) { return false }
@@ -298,6 +306,7 @@ pub fn ComboBox.receive(edit self, request: Request, take batch: Batch<T>) -> Bo
 // Records that one of this box's requests failed or timed out. The group keeps its older options.
 pub fn ComboBox.report_failure(edit self, request: Request) {
   require @could_have_sent(request)
+  claim @differs_only_in_requests(old self)
 
   if @is_awaited(request) { @groups[request.group].status = :failed }
 }
@@ -518,4 +527,14 @@ pub spec fn ComboBox.has_reached(self, request: Request) -> Bool {
 spec fn ComboBox.moved_on_from(self, earlier: ComboBox<T>) -> Bool {
   @groups.size == earlier.groups.size
     and every index, group in earlier.groups { @groups[index].query_number >= group.query_number }
+}
+
+// The field, the highlight, the options and all else are as they were, apart from how far each
+// group's request has got and when the next is due.
+spec fn ComboBox.differs_only_in_requests(self, earlier: ComboBox<T>) -> Bool {
+  identical(self, ComboBox { ..earlier, groups: @groups, burst: @burst })
+    and @groups.size == earlier.groups.size
+    and every index, group in earlier.groups {
+      identical(@groups[index], Group { ..group, status: @groups[index].status })
+    }
 }

@@ -77,6 +77,22 @@ pub fn delete_then_handle(
   }
 }
 
+// The highlight stays on its option through any requests, answers and failures, until an answer
+// drops that option.
+pub fn wait_with_highlight(edit box: ComboBox<Text>, key: OptionKey, events: [Event]) {
+  proved require box.is_valid()
+  require box.highlight == key
+  claim box.highlight == key
+    or (not box.is_listed(key) and events.any(event => event is :answer(_, _)))
+
+  for event in events {
+    invariant box.is_valid() and box.highlight == key
+
+    if event is :load_more(_) | :poll(_) | :answer(_, _) | :failure(_) { handle(edit box, event) }
+    if event is :answer(_, _) and box.find(key) is none { return }
+  }
+}
+
 // Escape restores what was typed, after any number of previews, requests and answers.
 pub fn browse_then_escape(edit box: ComboBox<Text>, events: [Event]) {
   proved require box.is_valid()
