@@ -10,7 +10,7 @@ must only panic explicitly
 import unicode
 import ./completion
 import ./field as fields
-import ./group as groups { Group }
+import ./group as groups { Group, is_among, without_repeats }
 import ./navigation
 
 pub type Field = fields.Field
@@ -81,6 +81,18 @@ pub type ComboBox<T: Owned> {
     if (old self).is_valid() {
       @query_number >= old @query_number and @moved_on_from(old self)
     }
+  }
+
+  // Other text is always a newer query.
+  claim every pub method {
+    if (old self).is_valid() and @typed.text != old @typed.text {
+      @query_number > old @query_number
+    }
+  }
+
+  // Only results put options in a group, or say that its options are for another query.
+  claim every pub method except [receive] {
+    if (old self).is_valid() { @keeps_or_forgets_options(old self) }
   }
 
   // Once completion has stopped, only an edit can allow it again.
@@ -282,6 +294,21 @@ pub fn ComboBox.receive(edit self, request: Request, take batch: Batch<T>) -> Bo
   claim if request.query_number > before.query_number and request.page_index == 0 { result }
   claim if result { @groups[request.group].query_number == request.query_number }
   claim if not result { identical(self, old self) }
+
+  // A first page is then all that the group lists. A later one is added to its own query's.
+  claim if result and (old self).is_valid() and request.page_index == 0 {
+    identical(@groups[request.group].suggestions, without_repeats(old batch.suggestions))
+  }
+
+  claim if result and request.page_index > 0 {
+    request.query_number == before.query_number
+      and request.page_index == before.page_count
+      and identical(
+        @groups[request.group].suggestions,
+        without_repeats(before.suggestions + old batch.suggestions),
+      )
+  }
+
   claim every index, group in old @groups {
     index == request.group or identical(@groups[index], group)
   }
@@ -478,7 +505,7 @@ pub fn ComboBox.rows(self) -> List<Row<T>> {
 
 // This holds of a new box, and every public method keeps it.
 pub spec fn ComboBox.is_valid(self) -> Bool {
-  (every group in @groups { group.query_number <= @query_number })
+  (every group in @groups { group.query_number <= @query_number and group.is_valid() })
     and (if @highlight is some(key) { @is_listed(key) })
     and (if not @is_open {
       @showing == :typed and @highlight is none and not @may_complete
@@ -522,6 +549,22 @@ pub spec fn ComboBox.is_listed(self, key: OptionKey) -> Bool {
 // Whether the request's group lists the options for its query, or for a later one.
 pub spec fn ComboBox.has_reached(self, request: Request) -> Bool {
   request.group < @groups.size and @groups[request.group].query_number >= request.query_number
+}
+
+// Whether the request's group lists its options as those of the request's query.
+pub spec fn ComboBox.is_at(self, request: Request) -> Bool {
+  request.group < @groups.size and @groups[request.group].query_number == request.query_number
+}
+
+pub spec fn ComboBox.lists(self, group: Size, suggestion: Suggestion<T>) -> Bool {
+  group < @groups.size and is_among(suggestion, @groups[group].suggestions)
+}
+
+spec fn ComboBox.keeps_or_forgets_options(self, earlier: ComboBox<T>) -> Bool {
+  @groups.size == earlier.groups.size and every index, group in @groups {
+    identical(group, Group { ..earlier.groups[index], status: group.status })
+      or (group.suggestions.size == 0 and @query_number > earlier.query_number)
+  }
 }
 
 spec fn ComboBox.moved_on_from(self, earlier: ComboBox<T>) -> Bool {

@@ -91,6 +91,47 @@ internal fn Group.find(self, id: Str) -> Size? {
 
 // Pages can overlap, and two rows with one id would both be highlighted, so only the first is kept.
 fn drop_repeats<T: Owned>(edit suggestions: List<Suggestion<T>>) {
+  claim identical(suggestions, without_repeats(old suggestions))
+
   var seen = Set<Text>()
-  suggestions.retain(suggestion => seen.add(suggestion.id))
+  spec all = suggestions
+  spec var done: Size = 0
+  suggestions.retain(suggestion => {
+    invariant done <= all.size and every id: Text { seen.has(id) == has_id(all[..done], id) }
+
+    // `retain` offers the suggestions in order, so this is the next one.
+    prove identical(suggestion, all[done])
+    spec done += 1
+    seen.add(suggestion.id)
+  })
+}
+
+internal spec fn Group.is_valid(self) -> Bool {
+  has_distinct_ids(@suggestions) and if @page_count == 0 { @suggestions.size == 0 }
+}
+
+// The suggestions in order, apart from any whose id has come before.
+internal spec fn without_repeats<T: Owned>(suggestions: [Suggestion<T>]) -> [Suggestion<T>] {
+  // Nothing is made up, no id is lost, and none is repeated.
+  claim every kept in result { is_among(kept, suggestions) }
+  claim every offered in suggestions { has_id(result, offered.id) }
+  claim has_distinct_ids(result)
+
+  last = suggestions.last() else return []
+  earlier = suggestions[..suggestions.size - 1]
+  without_repeats(earlier) + if has_id(earlier, last.id) { [] } else { [last] }
+}
+
+spec fn has_id<T: Owned>(suggestions: [Suggestion<T>], id: Str) -> Bool {
+  any suggestion in suggestions { suggestion.id == id }
+}
+
+internal spec fn is_among<T: Owned>(sought: Suggestion<T>, suggestions: [Suggestion<T>]) -> Bool {
+  any suggestion in suggestions { identical(suggestion, sought) }
+}
+
+spec fn has_distinct_ids<T: Owned>(suggestions: [Suggestion<T>]) -> Bool {
+  every i, a in suggestions {
+    every j, b in suggestions { i == j or a.id != b.id }
+  }
 }

@@ -1,12 +1,16 @@
 // Rules about several calls, each as a function that makes them. This file is only here for its
 // proofs, and the package's users can't import it.
-import ./combobox { Batch, ComboBox, Edit, Key, OptionKey, Request, is_deletion }
+import ./combobox {
+  Accepted, Batch, ComboBox, Edit, Key, OptionKey, Options, Request, Suggestion, is_deletion,
+}
+import ./group { is_among }
 
 // Whatever can happen to a box, apart from an edit.
 pub type Event =
   | key(Key)
   | select(Int, Int)
   | choose(OptionKey)
+  | accept(Accepted<Text>)
   | reset(Text)
   | open
   | close
@@ -22,6 +26,7 @@ fn handle(edit box: ComboBox<Text>, event: Event) {
     :key(key) => _ = box.press(key)
     :select(anchor, caret) => _ = box.select(anchor, caret)
     :choose(key) => _ = box.choose(key)
+    :accept(value) => box.accept(value)
     :reset(text) => box.reset(text)
     :open => box.open()
     :close => box.close()
@@ -56,6 +61,46 @@ pub fn takes_older_after_newer(
   }
 
   box.receive(older, batch)
+}
+
+// Whatever a group lists was delivered to it in answer to the very query that it's listed for. So
+// the rule above is about the options themselves, and not just about the numbers of their queries.
+pub fn run_session(
+  options: Options,
+  steps: [Step],
+  group: Size,
+  suggestion: Suggestion<Text>,
+) -> ComboBox<Text> {
+  claim if result.lists(group, suggestion) {
+    any step in steps { delivers(step, result, group, suggestion) }
+  }
+
+  var box = ComboBox<Text>.new(options)
+  for at, step in steps {
+    invariant box.is_valid()
+    invariant if box.lists(group, suggestion) {
+      any earlier in steps[..at] { delivers(earlier, box, group, suggestion) }
+    }
+
+    match step {
+      :change(change, now) => box.apply(change, now)
+      :other(event) => handle(edit box, event)
+    }
+  }
+
+  box
+}
+
+spec fn delivers(
+  step: Step,
+  box: ComboBox<Text>,
+  group: Size,
+  suggestion: Suggestion<Text>,
+) -> Bool {
+  step is :other(:answer(request, batch))
+    and request.group == group
+    and box.is_at(request)
+    and is_among(suggestion, batch.suggestions)
 }
 
 // After a deletion, nothing is completed until the next edit, whatever results arrive.
@@ -106,7 +151,7 @@ pub fn browse_then_escape(edit box: ComboBox<Text>, events: [Event]) {
       :poll(_) | :answer(_, _) | :failure(_) => true
       // In the typed text itself, these would move the caret that Escape restores.
       :key(:left | :right | :home | :end) | :select(_, _) => box.showing != :typed
-      :key(:enter | :tab) | :choose(_) | :reset(_) => false
+      :key(:enter | :tab) | :choose(_) | :accept(_) | :reset(_) => false
     }
 
     if is_browsing { handle(edit box, event) }
