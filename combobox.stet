@@ -95,6 +95,13 @@ pub type ComboBox<T: Owned> {
     if (old self).is_valid() { @keeps_or_forgets_options(old self) }
   }
 
+  // Only an edit or a choice changes the typed text or the accepted value.
+  claim every pub method except [apply, press, choose, accept, reset] {
+    if (old self).is_valid() {
+      @typed.text == old @typed.text and identical(@accepted, old @accepted)
+    }
+  }
+
   // Once completion has stopped, only an edit can allow it again.
   claim every pub method except [apply] {
     if (old self).is_valid() and not old @may_complete { @is_done_completing() }
@@ -118,6 +125,13 @@ pub fn ComboBox.apply(edit self, change: Edit, now: MonotonicTime) {
 
   claim if expected == old @field { identical(self, old self) } else { @typed == expected }
   claim if @typed.text != old @typed.text { @query_number > old @query_number }
+
+  // What was accepted counts for exactly as long as the text stays the same.
+  claim if @typed.text == old @typed.text {
+    identical(@accepted, old @accepted)
+  } else {
+    @accepted is none
+  }
 
   // Deleting text never triggers completion, whatever the edit calls itself.
   claim if expected != old @field and is_deletion(old @field, change) {
@@ -153,6 +167,13 @@ pub fn ComboBox.apply(edit self, change: Edit, now: MonotonicTime) {
 pub fn ComboBox.select(edit self, anchor: Int, caret: Int) -> Bool {
   claim if (old self).is_valid() { @typed.text == old @typed.text }
   claim if old @showing != :typed { @typed == old @typed }
+  claim result == ((old @field.text).is_boundary(anchor) and (old @field.text).is_boundary(caret))
+  claim @field.text == old @field.text and @highlight == old @highlight
+  claim if result {
+    @field.start() == min(anchor, caret) and @field.end() == max(anchor, caret)
+  } else {
+    identical(self, old self)
+  }
 
   @move_caret(Field.of(@field.text, anchor, caret) else return false)
   true
@@ -164,10 +185,26 @@ pub fn ComboBox.press(edit self, key: Key) -> Outcome {
   claim if result != :accepted and old @showing != :typed { @typed == old @typed }
   claim if key == :escape and (old self).is_valid() { @field == old @typed and not @is_open }
 
+  // The arrows show the highlighted option's own text, or else what was typed.
+  claim if key is :up | :down and (old self).is_valid() {
+    if @highlight is some(shown) { @previews(shown) } else { @field == @typed }
+  }
+
+  claim if key is :left | :right | :home | :end {
+    @field.text == old @field.text and @highlight == old @highlight
+  }
+
   // The option that's accepted is the one that was highlighted.
   claim if key is :enter | :tab and (old self).is_valid() and old @highlight is some(shown) {
     result == :accepted and @has_accepted((old self).find(shown))
   }
+
+  // With none highlighted it's the field's text, and no other key accepts or replaces a value.
+  claim if result == :accepted and old @highlight is none {
+    @accepted is some(:free_text(text)) and text == old @field.text
+  }
+
+  claim if result == :accepted { key is :enter | :tab } else { identical(@accepted, old @accepted) }
 
   match key {
     :up | :down => {
@@ -213,12 +250,19 @@ pub fn ComboBox.choose(edit self, key: OptionKey) -> Bool {
 
 // Fills in a value as though the user had accepted it, such as one that a form was saved with.
 pub fn ComboBox.accept(edit self, take value: Accepted<T>) {
+  claim identical(@accepted, some(old value)) and @field == @typed and not @is_open
+
   @reset(value.text())
   @accepted = value
 }
 
 // Replaces the text, closes the popup, and forgets the options and what was accepted.
 pub fn ComboBox.reset(edit self, text: Str = "") {
+  claim @typed.text == text and @field == @typed and @accepted is none and not @is_open
+  claim every group in @groups {
+    group.suggestions.is_empty() and group.query_number > old @query_number
+  }
+
   @typed = Field.with_caret_at_end(text)
   @accepted = none
   @close()
@@ -510,10 +554,12 @@ pub spec fn ComboBox.is_valid(self) -> Bool {
     and (if not @is_open {
       @showing == :typed and @highlight is none and not @may_complete
     })
-    and (if @accepted is some(value) { value.text() == @typed.text })
+    and (if @accepted is some(:option(option)) { option.text == @typed.text })
+    and (if @accepted is some(:free_text(text)) { text == @typed.text })
     and match @showing {
       :typed => @field == @typed
-      :completion => @may_complete and @highlight is not none and @selects_only_added_text()
+      :completion =>
+        @may_complete and @highlight is some(key) and @selects_only_added_text() and @ends_like(key)
       :preview => not @may_complete
     }
 }
@@ -522,6 +568,22 @@ spec fn ComboBox.selects_only_added_text(self) -> Bool {
   @field.text.starts_with(@typed.text)
     and @field.anchor == @typed.text.size
     and @field.caret == @field.text.size
+}
+
+// What a completion adds is the end of this option's text.
+spec fn ComboBox.ends_like(self, key: OptionKey) -> Bool {
+  key.group < @groups.size and any option in @groups[key.group].suggestions {
+    option.id == key.id and option.text.ends_with(@field.text[@field.anchor..])
+  }
+}
+
+spec fn ComboBox.previews(self, key: OptionKey) -> Bool {
+  @showing == :preview
+    and @field.anchor == @field.caret == @field.text.size
+    and key.group < @groups.size
+    and any option in @groups[key.group].suggestions {
+      option.id == key.id and option.text == @field.text
+    }
 }
 
 pub spec fn ComboBox.is_done_completing(self) -> Bool {

@@ -33,6 +33,7 @@ internal fn first_match<T: Owned>(typed: Str, groups: [Group<T>]) -> OptionKey? 
 // that the rest never starts with an accent that would attach itself to what was typed.
 internal fn remainder(typed: Str, suggestion: Str) -> Str? {
   from suggestion
+  claim if result is some(rest) { suggestion.ends_with(rest) }
 
   var offered = unicode.graphemes(suggestion)
   for grapheme in unicode.graphemes(typed) {
