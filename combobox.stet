@@ -517,9 +517,17 @@ pub data OptionRow<T: Owned> {
 
 // Returns the popup's rows from the top. If the popup is open and has none, nothing was found.
 pub fn ComboBox.rows(self) -> List<Row<T>> {
+  claim every row in result { @is_open and @is_true_row(row) }
+  claim if @is_open {
+    every index, _ in @groups { @draws_group(result, index) }
+  }
+
   var rows = List<Row<T>>()
   if not @is_open { return rows }
   for index, group in @groups {
+    invariant every row in rows { @is_true_row(row) }
+    invariant every earlier in 0..index { @draws_group(rows, earlier) }
+
     footer: Row<T>? = match group.status {
       :wanted | :waiting => :loading(index)
       :failed => :failed(index)
@@ -528,7 +536,11 @@ pub fn ComboBox.rows(self) -> List<Row<T>> {
 
     if group.suggestions.is_empty() and footer is none { continue }
     if not group.title.is_empty() { rows.push(:heading(group.title)) }
-    for suggestion in group.suggestions {
+    for at, suggestion in group.suggestions {
+      invariant every row in rows { @is_true_row(row) }
+      invariant every earlier in 0..index { @draws_group(rows, earlier) }
+      invariant every drawn in group.suggestions[..at] { has_row(rows, index, drawn.id) }
+
       key = OptionKey { group: index, id: suggestion.id }
       rows.push(:option(OptionRow {
         is_highlighted: @highlight == key,
@@ -642,4 +654,41 @@ spec fn ComboBox.differs_only_in_requests(self, earlier: ComboBox<T>) -> Bool {
     and every index, group in earlier.groups {
       identical(@groups[index], Group { ..group, status: @groups[index].status })
     }
+}
+
+// An option's row has that option's text and value, and any other row names a group that it's true
+// of.
+spec fn ComboBox.is_true_row(self, row: Row<T>) -> Bool {
+  match row {
+    :heading(title) => any group in @groups { group.title == title }
+    :option(drawn) => {
+      drawn.key.group < @groups.size
+        and drawn.is_highlighted == (@highlight == drawn.key)
+        and drawn.is_stale == (@groups[drawn.key.group].query_number != @query_number)
+        and any option in @groups[drawn.key.group].suggestions {
+          option.id == drawn.key.id
+            and option.text == drawn.text
+            and identical(option.value, drawn.value)
+        }
+    }
+    :loading(at) => at < @groups.size and @groups[at].status is :wanted | :waiting
+    :more(at) =>
+      at < @groups.size and @groups[at].status == :answered and @groups[at].next_page is not none
+    :failed(at) => at < @groups.size and @groups[at].status == :failed
+  }
+}
+
+// None of the group's options is left out, and nor is its failure.
+spec fn ComboBox.draws_group(self, rows: [Row<T>], index: Int) -> Bool {
+  0 <= index < @groups.size
+    and (every option in @groups[index].suggestions { has_row(rows, index, option.id) })
+    and if @groups[index].status == :failed {
+      any row in rows { row is :failed(at) and at == index }
+    }
+}
+
+spec fn has_row<T: Owned>(rows: [Row<T>], group: Int, id: Str) -> Bool {
+  any row in rows {
+    row is :option(drawn) and drawn.key.group == group and drawn.key.id == id
+  }
 }
