@@ -284,7 +284,8 @@ pub fn ComboBox.open(edit self) {
 // is clicked, or when its `more` row scrolls into view.
 pub fn ComboBox.load_more(edit self, group: Size) {
   require group < @group_count()
-  claim @differs_only_in_requests(old self)
+  claim @differs_only_in_requests(old self) and @leaves_other_groups(old self, group)
+  claim if old @groups[group].status == :failed { @groups[group].status == :wanted }
 
   @groups[group].retry()
   @groups[group].want_next_page()
@@ -305,6 +306,22 @@ pub fn ComboBox.poll(edit self, now: MonotonicTime) -> List<Request> {
   claim @differs_only_in_requests(old self)
   claim every request in result {
     request.query == @typed.text and request.query_number == @query_number
+  }
+
+  // When the time is up, each group that wants something is asked, and isn't asked again.
+  claim every request in result {
+    @is_open
+      and @could_have_sent(request)
+      and old @groups[request.group].status == :wanted
+      and @groups[request.group].status == :waiting
+  }
+
+  claim if (old self).next_poll_in(now) == 0s {
+    every index, group in old @groups {
+      if group.status == :wanted {
+        any request in result { request.group == index }
+      }
+    }
   }
 
   var requests = List<Request>()
@@ -353,9 +370,7 @@ pub fn ComboBox.receive(edit self, request: Request, take batch: Batch<T>) -> Bo
       )
   }
 
-  claim every index, group in old @groups {
-    index == request.group or identical(@groups[index], group)
-  }
+  claim @leaves_other_groups(old self, request.group)
 
   // Late results never move the highlight off an option that is still listed.
   claim if old @highlight is some(key) and @is_listed(key) { @highlight == key }
@@ -377,7 +392,9 @@ pub fn ComboBox.receive(edit self, request: Request, take batch: Batch<T>) -> Bo
 // Records that one of this box's requests failed or timed out. The group keeps its older options.
 pub fn ComboBox.report_failure(edit self, request: Request) {
   require @could_have_sent(request)
-  claim @differs_only_in_requests(old self)
+  claim @differs_only_in_requests(old self) and @leaves_other_groups(old self, request.group)
+  claim if (old self).is_awaited(request) { @groups[request.group].status == :failed }
+  claim if request.query_number < @query_number { identical(self, old self) }
 
   if @is_awaited(request) { @groups[request.group].status = :failed }
 }
@@ -644,6 +661,12 @@ spec fn ComboBox.keeps_or_forgets_options(self, earlier: ComboBox<T>) -> Bool {
 spec fn ComboBox.moved_on_from(self, earlier: ComboBox<T>) -> Bool {
   @groups.size == earlier.groups.size
     and every index, group in earlier.groups { @groups[index].query_number >= group.query_number }
+}
+
+spec fn ComboBox.leaves_other_groups(self, earlier: ComboBox<T>, changed: Size) -> Bool {
+  @groups.size == earlier.groups.size and every index, group in earlier.groups {
+    index == changed or identical(@groups[index], group)
+  }
 }
 
 // The field, the highlight, the options and all else are as they were, apart from how far each

@@ -39,6 +39,29 @@ pub fn Field.start(self) -> Size { min(@anchor, @caret) }
 pub fn Field.end(self) -> Size { max(@anchor, @caret) }
 
 internal fn Field.edited(self, change: Edit) -> Field {
+  // The box's claims are about this result, so it has to be the edit that the user made.
+  spec before = @text[..min(@anchor, @caret)]
+  spec after = @text[max(@anchor, @caret)..]
+
+  claim if change is :native(reported, _) {
+    result == reported
+  } else {
+    result.anchor == result.caret
+  }
+
+  claim if change is :insert(text) | :paste(text) {
+    result.text == before + text + after and result.caret == before.size + text.size
+  }
+
+  claim if change is :backspace | :delete and @anchor != @caret { result.text == before + after }
+  claim if change is :backspace {
+    result.text[result.caret..] == after and before.starts_with(result.text[..result.caret])
+  }
+
+  claim if change is :delete {
+    result.text[..result.caret] == before and after.ends_with(result.text[result.caret..])
+  }
+
   match change {
     :insert(text) | :paste(text) => @replaced(@start(), @end(), text)
     :backspace | :delete if @anchor != @caret => @replaced(@start(), @end(), "")
