@@ -1,0 +1,230 @@
+// What a box should show after each call, written from README.md and NOTES.md. It shares no code
+// with the box, and takes nothing from it but the requests that it made.
+import unicode
+import ../combobox {
+  Accepted, Batch, Edit, Field, Key, OptionKey, Options, Outcome, Showing, Suggestion,
+}
+import ./ledger { Ledger, Sent }
+
+pub data Model {
+  ledger: Ledger,
+  field: Field = Field { text: "", anchor: 0, caret: 0 },
+  typed: Field = Field { text: "", anchor: 0, caret: 0 },
+  showing: Showing = :typed,
+  highlight: OptionKey? = none,
+  is_open: Bool = false,
+  accepted: Accepted<Text>? = none,
+  was_typing: Bool = false,
+}
+
+pub fn Model.new(options: Options) -> Model { Model { ledger: Ledger(options) } }
+
+fn characters(text: Str) -> List<Text> { unicode.graphemes(text).map(character => "{character}") }
+
+fn caret_between(head: Str, tail: Str) -> Field {
+  Field { text: head + tail, anchor: head.size, caret: head.size }
+}
+
+// Splits a field into the text before its selection, the selection, and the text after it.
+fn parts(field: Field) -> (Text, Text, Text) {
+  start = min(field.anchor, field.caret)
+  end = max(field.anchor, field.caret)
+  (field.text[..start], field.text[start..end], field.text[end..])
+}
+
+fn without_last(text: Str) -> Text { text[..text.size - (characters(text).last() else "").size] }
+fn without_first(text: Str) -> Text { text[(characters(text).first() else "").size..] }
+
+pub fn after_edit(field: Field, change: Edit) -> Field {
+  (head, selected, tail) = parts(field)
+  match change {
+    :insert(text) | :paste(text) => caret_between(head + text, tail)
+    :backspace => caret_between(if selected.is_empty() { without_last(head) } else { head }, tail)
+    :delete => caret_between(head, if selected.is_empty() { without_first(tail) } else { tail })
+    :native(reported, _) => reported
+  }
+}
+
+pub fn Model.option(self, key: OptionKey?) -> Suggestion<Text>? {
+  listed = @ledger.listed()
+  listed[try listed.find_where(option => option.key == key)].suggestion
+}
+
+fn Model.is_long_enough(self) -> Bool { characters(@typed.text).size >= @ledger.options.min_length }
+
+fn Model.show_typed(edit self) {
+  @field = @typed
+  @showing = :typed
+  @highlight = none
+}
+
+pub fn Model.apply(edit self, change: Edit, now: MonotonicTime) {
+  edited = after_edit(@field, change)
+  if edited == @field { return }
+  (head, _, tail) = parts(@field)
+  adds_at_end = tail.is_empty()
+    and edited.text.strip_prefix(head) is some(added)
+    and not added.is_empty()
+    and edited == caret_between(edited.text, "")
+
+  is_new_text = edited.text != @typed.text
+  @typed = edited
+  @is_open = @is_long_enough()
+  @was_typing = change is :insert(_) | :native(_, :typing) and adds_at_end and @is_open
+  if is_new_text {
+    @accepted = none
+    if @is_open { @ledger.revise(now) } else { @ledger.forget() }
+  }
+
+  followed = @highlight
+  @show_typed()
+  if not @complete(followed) { @complete_with_first() }
+}
+
+fn plain(characters: [Text]) -> List<Text> {
+  characters.map(each => unicode.nfc(unicode.lower(each)))
+}
+
+// Returns whether this option could complete the typed text.
+fn Model.complete(edit self, key: OptionKey?) -> Bool {
+  if not @was_typing or not @ledger.options.completes_inline { return false }
+  offered = characters((@option(key) else return false).text)
+  typed = characters(@typed.text)
+  if plain(offered.first_items(typed.size)) != plain(typed) { return false }
+  text = @typed.text + offered[typed.size..].join("")
+  @field = Field { text, anchor: @typed.text.size, caret: text.size }
+  @showing = :completion
+  @highlight = key
+  true
+}
+
+fn Model.complete_with_first(edit self) {
+  for option in @ledger.listed() {
+    if @complete(option.key) { return }
+  }
+}
+
+pub fn Model.receive(edit self, sent: Sent, batch: Batch<Text>) -> Bool {
+  if not @ledger.deliver(sent, batch) { return false }
+  kept = if @option(@highlight) is none { none } else { @highlight }
+  if @showing != :preview { @show_typed() }
+  @highlight = kept
+  if kept is none { @complete_with_first() } else { _ = @complete(kept) }
+  true
+}
+
+pub fn Model.press(edit self, key: Key) -> Outcome {
+  (head, selected, tail) = parts(@field)
+  has_selection = not selected.is_empty()
+  caret = match key {
+    :up | :down => return @press_arrow(key)
+    :enter | :tab => return @press_to_accept(key)
+    :escape => {
+      was_open = @is_open
+      @close()
+      return if was_open { :handled } else { :ignored }
+    }
+    :left => if has_selection { head.size } else { without_last(head).size }
+    :right => @field.text.size - if has_selection { tail.size } else { without_first(tail).size }
+    :home => 0
+    :end => @field.text.size
+  }
+
+  @select(Field { text: @field.text, anchor: caret, caret })
+  :handled
+}
+
+fn Model.select(edit self, moved: Field) {
+  if moved == @field or (@showing == :completion and parts(moved) == parts(@field)) { return }
+  if @showing == :typed { @typed = moved } else { @showing = :preview }
+  @field = moved
+  @was_typing = false
+}
+
+fn Model.press_arrow(edit self, key: Key) -> Outcome {
+  @open()
+  if not @is_open { return :ignored }
+  @was_typing = false
+  var ring: List<OptionKey?> = [none]
+  for option in @ledger.listed() { ring.push(option.key) }
+  var at = ring.find(@highlight) else panic("the highlighted option wasn't listed")
+  waits_for_page = key == :down
+    and at == ring.size - 1
+    and @highlight is some(last)
+    and @ledger.next_page(last.group) is not none
+    and not @ledger.has_failed(last.group)
+
+  if not waits_for_page {
+    at = (at + if key == :down { 1 } else { -1 }).floor_mod(ring.size)
+  }
+
+  @show_typed()
+  if ring[at] is some(reached) and @option(reached) is some(option) {
+    @field = caret_between(option.text, "")
+    @showing = :preview
+    @highlight = reached
+    if ring[(at + 1) % ring.size]?.group != reached.group { @ledger.want(reached.group, ["more"]) }
+  }
+
+  :handled
+}
+
+fn Model.press_to_accept(edit self, key: Key) -> Outcome {
+  if @choose(@highlight) { return :accepted }
+  if @showing == :preview or (key == :enter and @accepted is none) {
+    @reset(copy @field.text)
+    @accepted = :free_text(@field.text)
+    return :accepted
+  }
+
+  @close()
+  :ignored
+}
+
+pub fn Model.choose(edit self, key: OptionKey?) -> Bool {
+  option = @option(key) else return false
+  @reset(option.text)
+  @accepted = :option(option)
+  true
+}
+
+fn Model.reset(edit self, text: Str) {
+  @typed = caret_between(text, "")
+  @accepted = none
+  @close()
+  @ledger.forget()
+}
+
+fn Model.open(edit self) {
+  if @is_open or not @is_long_enough() { return }
+  @is_open = true
+  @ledger.reopen()
+}
+
+fn Model.close(edit self) {
+  @show_typed()
+  @is_open = false
+  @was_typing = false
+}
+
+pub fn Model.due_in(self, now: MonotonicTime) -> Duration? {
+  if @is_open { @ledger.due_in(now) } else { none }
+}
+
+pub fn Model.rows(self) -> List<Text> {
+  var rows = List<Text>()
+  if not @is_open { return rows }
+  listed = @ledger.listed()
+  for group, title in @ledger.options.groups {
+    is_stale = @ledger.is_stale(group)
+    var lines: List<Text> = listed.filter(option => option.key.group == group).map(option => {
+      "{(option.key, option.suggestion.text, option.suggestion.value, @highlight == option.key, is_stale)}"
+    })
+
+    if @ledger.footer(group) is some(footer) { lines.push("{footer} {group}") }
+    if not lines.is_empty() and not title.is_empty() { rows.push(title) }
+    rows += lines
+  }
+
+  rows
+}
