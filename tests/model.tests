@@ -130,11 +130,17 @@ pub fn Model.press(edit self, key: Key) -> Outcome {
     :end => @field.text.size
   }
 
-  @select(Field { text: @field.text, anchor: caret, caret })
+  @move_caret(Field { text: @field.text, anchor: caret, caret })
   :handled
 }
 
-fn Model.select(edit self, moved: Field) {
+pub fn Model.select(edit self, anchor: Int, caret: Int) -> Bool {
+  if not @field.text.is_boundary(anchor) or not @field.text.is_boundary(caret) { return false }
+  @move_caret(Field { text: @field.text, anchor, caret })
+  true
+}
+
+fn Model.move_caret(edit self, moved: Field) {
   if moved == @field or (@showing == :completion and parts(moved) == parts(@field)) { return }
   if @showing == :typed { @typed = moved } else { @showing = :preview }
   @field = moved
@@ -172,8 +178,7 @@ fn Model.press_arrow(edit self, key: Key) -> Outcome {
 fn Model.press_to_accept(edit self, key: Key) -> Outcome {
   if @choose(@highlight) { return :accepted }
   if @showing == :preview or (key == :enter and @accepted is none) {
-    @reset(copy @field.text)
-    @accepted = :free_text(@field.text)
+    @accept(:free_text(@field.text))
     return :accepted
   }
 
@@ -182,26 +187,33 @@ fn Model.press_to_accept(edit self, key: Key) -> Outcome {
 }
 
 pub fn Model.choose(edit self, key: OptionKey?) -> Bool {
-  option = @option(key) else return false
-  @reset(option.text)
-  @accepted = :option(option)
+  @accept(:option(@option(key) else return false))
   true
 }
 
-fn Model.reset(edit self, text: Str) {
+pub fn Model.accept(edit self, value: Accepted<Text>) {
+  match value {
+    :option(option) => @reset(option.text)
+    :free_text(text) => @reset(text)
+  }
+
+  @accepted = value
+}
+
+pub fn Model.reset(edit self, text: Str) {
   @typed = caret_between(text, "")
   @accepted = none
   @close()
   @ledger.forget()
 }
 
-fn Model.open(edit self) {
+pub fn Model.open(edit self) {
   if @is_open or not @is_long_enough() { return }
   @is_open = true
   @ledger.reopen()
 }
 
-fn Model.close(edit self) {
+pub fn Model.close(edit self) {
   @show_typed()
   @is_open = false
   @was_typing = false

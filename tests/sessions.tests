@@ -1,10 +1,10 @@
 // Runs random sessions, in which answers are late, repeated, out of order or lost. After each step,
 // the box is compared with a plain model.
 import random
-import ../combobox { Batch, Edit, Key, Options, Suggestion }
+import ../combobox { Accepted, Batch, Cause, Edit, Field, Key, OptionKey, Options, Suggestion }
 import ./driver { Driver }
 import ./ledger { Sent }
-import ./model { Model }
+import ./model { Model, after_edit }
 
 // With so few letters and words, queries repeat and options often survive from batch to batch. The
 // two ways to write an accented e differ in size, and the lone accent joins whatever is before it.
@@ -37,18 +37,29 @@ table Word     | text: Str {
 type Id = Int where 0 <= it <= 10
 data Found { id: Id, word: Word }
 
-// A u8 picks one of the groups, or of the requests or rows so far, counting from the end.
+// What a text widget did by itself. It may report any cause for it.
+type Native = letter(Letter) | backspace | delete | echo | replace(Word, u8, u8)
+
+// A u8 picks an offset, or one of the groups, or of the requests or rows so far, counting from the
+// end.
 type Step =
   | letter(Letter)
   | paste(Word)
   | backspace
   | delete
+  | native(Native, Cause)
+  | select(u8, u8)
   | key(Key)
   | wait(u8)
   | answer(u8, List<Found>, Bool)
   | time_out(u8)
   | click(u8)
+  | click_any(u8, Id)
   | load_more(u8)
+  | open
+  | close
+  | accept(Word, Id?)
+  | reset(Word)
 
 table Delay | time: Duration {
   instant   | 0s
@@ -92,6 +103,13 @@ fn Session.run(edit self, step: Step) {
     :paste(word) => @change(:paste(word.text))
     :backspace => @change(:backspace)
     :delete => @change(:delete)
+    :native(native, cause) => @change(:native(reported(@model.field, native), cause))
+    :select(first, second) => {
+      // These may be inside a character, or just outside the text.
+      anchor = Int(first) % (@model.field.text.size + 3) - 1
+      caret = Int(second) % (@model.field.text.size + 3) - 1
+      expect @driver.box.select(anchor, caret) == @model.select(anchor, caret)
+    }
     :key(key) => @press(key)
     :wait(ms) => @wait(Duration.from_ms(ms))
     :answer(pick, found, has_more) => if picked(@model.ledger.sent, pick) is some(sent) {
@@ -104,9 +122,35 @@ fn Session.run(edit self, step: Step) {
     :click(pick) => if picked(@model.ledger.listed(), pick) is some(option) {
       expect @driver.box.choose(option.key) and @model.choose(option.key)
     }
+    :click_any(group, id) => {
+      key = OptionKey { group: group % 4, id: "{id}" }
+      expect @driver.box.choose(key) == @model.choose(key)
+    }
     :load_more(pick) => if picked(@model.ledger.groups(), pick) is some(group) {
       @driver.box.load_more(group)
       @model.ledger.want(group, ["more", "failed"])
+    }
+    :open => {
+      @driver.box.open()
+      @model.open()
+    }
+    :close => {
+      @driver.box.close()
+      @model.close()
+    }
+    :accept(word, id) => {
+      value: Accepted<Text> = if id is some(saved) {
+        :option(Suggestion { id: "{saved}", text: word.text, value: "<saved>" })
+      } else {
+        :free_text(word.text)
+      }
+
+      @driver.box.accept(value)
+      @model.accept(value)
+    }
+    :reset(word) => {
+      @driver.box.reset(word.text)
+      @model.reset(word.text)
     }
   }
 
@@ -115,6 +159,23 @@ fn Session.run(edit self, step: Step) {
 
 fn picked<T: Copy>(items: [T], pick: u8) -> T? {
   if items.is_empty() { none } else { items[items.size - 1 - Int(pick) % items.size] }
+}
+
+fn reported(shown: Field, native: Native) -> Field {
+  match native {
+    :letter(letter) => after_edit(shown, :insert(letter.text))
+    :backspace => after_edit(shown, :backspace)
+    :delete => after_edit(shown, :delete)
+    :echo => shown
+    :replace(word, anchor, caret) => {
+      offsets = List.filled_by(word.text.size + 1, at => at).filter(at => word.text.is_boundary(at))
+      Field {
+        text: word.text,
+        anchor: picked(offsets, anchor) else 0,
+        caret: picked(offsets, caret) else 0,
+      }
+    }
+  }
 }
 
 fn Session.change(edit self, change: Edit) {
@@ -224,10 +285,39 @@ fn random_page(edit rng: random.Rng) -> List<Found> {
   page
 }
 
+// Returns a call that a text widget or the program makes.
+fn random_call(edit rng: random.Rng) -> Step {
+  word = one_of(edit rng, Word.all)
+  first = u8(rng.below(256))
+  second = u8(rng.below(256))
+  cause = if rng.below(2) == 0 { Cause.typing } else { one_of(edit rng, Cause.all) }
+  one_of(edit rng, [
+    Step.native(:letter(one_of(edit rng, Letter.all)), cause),
+    :native(:letter(:a), cause),
+    :native(:backspace, cause),
+    :native(:delete, cause),
+    :native(:echo, cause),
+    :native(:replace(word, first, second), cause),
+    :native(:replace(word, 0, 0), cause),
+    :paste(word),
+    :delete,
+    :select(first, second),
+    :select(first, first),
+    :click(first),
+    :click_any(first, rng.below(Word.all.size)),
+    :open,
+    :close,
+    :accept(word, if first % 2 == 0 { none } else { 1 }),
+    :reset(word),
+    :reset(:empty),
+  ])
+}
+
 // Generated lists are short, and seldom get as far as a second page or a highlight that has to
 // move.
 test "the rules hold in long sessions that are mostly typing, waiting and answers" {
   var rng = random.new(each(0..60))
+  other_calls = each(0, 8)
   var session = Session(Setup {
     titles: [true, false, true][..1 + rng.below(3)],
     min_length: one_of(edit rng, [0, 1, 1, 2]),
@@ -238,7 +328,7 @@ test "the rules hold in long sessions that are mostly typing, waiting and answer
 
   for _ in 0..400 {
     pick = u8(rng.below(5))
-    session.run(match rng.below(20) {
+    session.run(match rng.below(20 + other_calls) {
       0..=1 => :letter(one_of(edit rng, [Letter.a, :b]))
       2 => :letter(one_of(edit rng, Letter.all))
       3..=4 => :backspace
@@ -247,7 +337,8 @@ test "the rules hold in long sessions that are mostly typing, waiting and answer
       9..=12 => :wait(u8(rng.below(256)))
       13 => :time_out(pick)
       14 => :load_more(pick)
-      else => :answer(pick, random_page(edit rng), rng.below(2) == 0)
+      15..=19 => :answer(pick, random_page(edit rng), rng.below(2) == 0)
+      else => random_call(edit rng)
     })
   }
 
