@@ -123,7 +123,7 @@ pub fn ComboBox.new(take options: Options = Options {}) -> ComboBox<T> {
 pub fn ComboBox.apply(edit self, change: Edit, now: MonotonicTime) {
   spec expected = (old @field).edited(change)
 
-  claim if expected == old @field { identical(self, old self) } else { @typed == expected }
+  claim if is_echo(old @field, expected) { identical(self, old self) } else { @typed == expected }
   claim if @typed.text != old @typed.text { @query_number > old @query_number }
 
   // What was accepted counts for exactly as long as the text stays the same.
@@ -134,14 +134,14 @@ pub fn ComboBox.apply(edit self, change: Edit, now: MonotonicTime) {
   }
 
   // Deleting text never triggers completion, whatever the edit calls itself.
-  claim if expected != old @field and is_deletion(old @field, change) {
+  claim if not is_echo(old @field, expected) and is_deletion(old @field, change) {
     @field == @typed and @is_done_completing()
   }
 
   edited = @field.edited(change)
 
   // Text widgets also report the changes that their program made, which the user didn't type.
-  if edited == @field { return }
+  if edited.looks_like(@field) { return }
 
   is_long_enough = @is_long_enough(edited.text)
   if edited.text != @typed.text {
@@ -465,10 +465,7 @@ fn ComboBox.complete_with(edit self, key: OptionKey) -> Bool {
 // Moving the caret isn't typing, so it turns a completion into a preview that Escape can undo.
 fn ComboBox.move_caret(edit self, take moved: Field) {
   // Text widgets echo each selection that they're given, and may lose its direction.
-  if @showing == :completion and moved.start() == @field.start() and moved.end() == @field.end() {
-    return
-  }
-
+  if @showing == :completion and moved.looks_like(@field) { return }
   if moved == @field { return }
   if @showing == :typed { @typed = moved } else { @showing = :preview }
   @field = moved
@@ -617,6 +614,12 @@ spec fn ComboBox.previews(self, key: OptionKey) -> Bool {
 
 pub spec fn ComboBox.is_done_completing(self) -> Bool {
   not @may_complete and @showing != :completion
+}
+
+// The same text is there and the same part is selected, so nothing was typed or deleted.
+pub spec fn is_echo(before: Field, after: Field) -> Bool {
+  after == before
+    or after == Field { text: before.text, anchor: before.caret, caret: before.anchor }
 }
 
 // The edit says that it deletes, or it leaves no more than the text that wasn't selected.

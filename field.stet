@@ -38,6 +38,11 @@ pub fn Field.with_caret_at_end(text: Str) -> Field {
 pub fn Field.start(self) -> Size { min(@anchor, @caret) }
 pub fn Field.end(self) -> Size { max(@anchor, @caret) }
 
+// Ignores the direction of the selection, which a text widget may lose.
+internal fn Field.looks_like(self, other: Field) -> Bool {
+  @text == other.text and @start() == other.start() and @end() == other.end()
+}
+
 internal fn Field.edited(self, change: Edit) -> Field {
   // The box's claims are about this result, so it has to be the edit that the user made.
   spec before = @text[..min(@anchor, @caret)]

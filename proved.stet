@@ -2,6 +2,7 @@
 // proofs, and the package's users can't import it.
 import ./combobox {
   Accepted, Batch, ComboBox, Edit, Key, OptionKey, Options, Request, Suggestion, is_deletion,
+  is_echo,
 }
 import ./group { is_among }
 
@@ -111,9 +112,9 @@ pub fn delete_then_handle(
   events: [Event],
 ) {
   proved require box.is_valid() and is_deletion(box.field, deletion)
-  claim if box.showing == :completion { (old box.field).edited(deletion) == old box.field }
+  claim if box.showing == :completion { is_echo(old box.field, (old box.field).edited(deletion)) }
 
-  if box.field.edited(deletion) == box.field { return }
+  if box.field.edited(deletion).looks_like(box.field) { return }
   box.apply(deletion, now)
   for event in events {
     invariant box.is_valid() and box.is_done_completing()

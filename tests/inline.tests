@@ -1,4 +1,4 @@
-import ../combobox { Cause, Edit, Options }
+import ../combobox { Cause, Edit, Field, Options }
 import ../helpers { parse_field }
 import ./driver { Driver, batch }
 
@@ -127,4 +127,21 @@ test "an edit that changes nothing doesn't turn a completion or a preview into t
   driver.apply(:delete)
   driver.press(:escape)
   expect driver.field() == "pa|"
+}
+
+test "nor does a widget's echo that has lost the selection's direction" {
+  var driver = completing()
+  driver.apply(:native(Field { text: "paris", anchor: 5, caret: 2 }, each(Cause.all)))
+  expect driver.field() == "pa[ris]" and driver.box.typed.text == "pa"
+  driver.press(:escape)
+  expect driver.field() == "pa|"
+}
+
+test "an echo of the selection that Escape restored doesn't reopen the popup" {
+  var driver = Driver()
+  driver.insert("pa")
+  expect driver.box.select(2, 0)
+  driver.press(:escape)
+  driver.apply(:native(parse_field("[pa]"), :other))
+  expect not driver.box.is_open and driver.box.field.caret == 0
 }

@@ -60,7 +60,7 @@ fn Model.show_typed(edit self) {
 
 pub fn Model.apply(edit self, change: Edit, now: MonotonicTime) {
   edited = after_edit(@field, change)
-  if edited == @field { return }
+  if parts(edited) == parts(@field) { return }
   (head, _, tail) = parts(@field)
   adds_at_end = tail.is_empty()
     and edited.text.strip_prefix(head) is some(added)

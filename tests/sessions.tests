@@ -38,7 +38,7 @@ type Id = Int where 0 <= it <= 10
 data Found { id: Id, word: Word }
 
 // What a text widget did by itself. It may report any cause for it.
-type Native = letter(Letter) | backspace | delete | echo | replace(Word, u8, u8)
+type Native = letter(Letter) | backspace | delete | echo | reversed_echo | replace(Word, u8, u8)
 
 // A u8 picks an offset, or one of the groups, or of the requests or rows so far, counting from the
 // end.
@@ -167,6 +167,7 @@ fn reported(shown: Field, native: Native) -> Field {
     :backspace => after_edit(shown, :backspace)
     :delete => after_edit(shown, :delete)
     :echo => shown
+    :reversed_echo => Field { text: shown.text, anchor: shown.caret, caret: shown.anchor }
     :replace(word, anchor, caret) => {
       offsets = List.filled_by(word.text.size + 1, at => at).filter(at => word.text.is_boundary(at))
       Field {
@@ -297,6 +298,7 @@ fn random_call(edit rng: random.Rng) -> Step {
     :native(:backspace, cause),
     :native(:delete, cause),
     :native(:echo, cause),
+    :native(:reversed_echo, cause),
     :native(:replace(word, first, second), cause),
     :native(:replace(word, 0, 0), cause),
     :paste(word),
