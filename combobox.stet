@@ -267,7 +267,6 @@ pub fn ComboBox.reset(edit self, text: Str = "") {
   @accepted = none
   @close()
   @start_query(keeps_rows: false)
-  @burst = none
 }
 
 // Opens the popup, if the text is long enough. Whatever is missing or failed is then due at once.
@@ -276,7 +275,6 @@ pub fn ComboBox.open(edit self) {
 
   if @is_open or not @is_long_enough(@typed.text) { return }
   @is_open = true
-  @burst = none
   for edit group in @groups { group.retry() }
 }
 
@@ -298,6 +296,7 @@ pub fn ComboBox.close(edit self) {
   @show_typed()
   @may_complete = false
   @is_open = false
+  @burst = none
 }
 
 // Returns the requests that are due, each of them once. Answer each with `receive` or

@@ -142,6 +142,5 @@ pub fn Ledger.want(edit self, group: Int, footers: [Str]) {
 }
 
 pub fn Ledger.reopen(edit self) {
-  @edit_times.clear()
   for group in @groups() { @want(group, ["failed"]) }
 }

@@ -217,6 +217,7 @@ pub fn Model.close(edit self) {
   @show_typed()
   @is_open = false
   @was_typing = false
+  @ledger.edit_times.clear()
 }
 
 pub fn Model.due_in(self, now: MonotonicTime) -> Duration? {

@@ -23,6 +23,15 @@ test "someone who never pauses still gets suggestions" {
   expect sizes == [6, 12]
 }
 
+test "typing that was broken off doesn't cut the next pause short" {
+  var driver = Driver()
+  driver.insert("p")
+  driver.box.close()
+  expect driver.wait(10s).is_empty()
+  driver.insert("a")
+  expect driver.box.next_poll_in(driver.now) == 150ms
+}
+
 test "either delay can be zero or endless" {
   var eager = Driver(Options { delay: 0s }), patient = Driver(Options { max_delay: forever })
   eager.insert("a")
