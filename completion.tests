@@ -3,6 +3,7 @@ test "a match ignores case and how an accent is encoded" {
   expect remainder("ÉV", "e\u{301}vian") == "ian"
   expect remainder("ΟΔΟΣ", "οδος 5") == " 5"
   expect remainder("paris", "Paris") == ""
+  expect remainder("300 k", "300 \u{212a}") == ""  // This is the Kelvin sign.
 }
 
 test "a match is of whole characters, from the start" {

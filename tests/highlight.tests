@@ -74,6 +74,13 @@ test "Escape restores the typed text and selection, even after the caret has mov
   expect not driver.box.is_open and driver.box.press(:escape) == :ignored
 }
 
+test "the caret moves freely in a preview that reads the same as the typed text" {
+  var driver = Driver(Options { completes_inline: false })
+  driver.answer(driver.ask("one"), ["one"])
+  for key in [Key.down, :home, :end] { driver.press(key) }
+  expect driver.field() == "one|" and driver.box.showing == :preview
+}
+
 test "editing a preview makes it the typed text" {
   var driver = Driver()
   driver.answer(driver.ask("x"), ["Main St"])

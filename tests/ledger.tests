@@ -73,6 +73,10 @@ pub fn Ledger.is_stale(self, group: Int) -> Bool {
   @pages(group).any(page => page.sent.version != @version)
 }
 
+pub fn Ledger.page_count(self, group: Int) -> Int {
+  if @is_stale(group) { 0 } else { @pages(group).size }
+}
+
 pub fn Ledger.next_page(self, group: Int) -> Text? {
   pages = @pages(group)
   if @is_stale(group) { none } else { (try pages.last()).batch.next_page }

@@ -66,3 +66,11 @@ test "a request is awaited until it's answered or the text changes" {
   driver.answer(second, [])
   expect not driver.box.is_awaited(second)
 }
+
+test "a request for a group or a query that a box doesn't have can't be its own" {
+  var driver = Driver(), other = Driver(Options { groups: ["A", "B"] })
+  own = driver.ask("p")
+  other.insert("p")
+  expect driver.box.could_have_sent(own) and not driver.box.could_have_sent(other.wait()[1])
+  expect not driver.box.could_have_sent(other.ask("a"))
+}

@@ -91,6 +91,16 @@ test "options are told apart by their ids, and not by how they read" {
   expect driver.accepted() == "<2>"
 }
 
+// Work that grew with the square of the list would run out of time here.
+test "a list of 100,000 options is stored, completed and browsed" {
+  var driver = Driver()
+  streets: List<Text> = List.filled_by(100_000, number => "{number} Main St")
+  driver.answer(driver.ask("99999"), streets.map(street => street[..]))
+  expect driver.field() == "99999[ Main St]" and driver.box.rows().size == 100_000
+  driver.press(:up)
+  expect driver.field() == "99998 Main St|"
+}
+
 unique type Voucher { code: Int }
 
 test "a value needn't be one that can be copied or compared" {

@@ -207,6 +207,7 @@ fn Session.wait(edit self, time: Duration) {
   for request in requests {
     expect request.query == @model.typed.text
       and request.page == @model.ledger.next_page(request.group)
+    expect request.page_index == @model.ledger.page_count(request.group)
   }
 
   @model.ledger.send(requests)
