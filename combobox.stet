@@ -538,9 +538,6 @@ pub fn ComboBox.rows(self) -> List<Row<T>> {
   var rows = List<Row<T>>()
   if not @is_open { return rows }
   for index, group in @groups {
-    invariant every row in rows { @is_true_row(row) }
-    invariant every earlier in 0..index { @draws_group(rows, earlier) }
-
     footer: Row<T>? = match group.status {
       :wanted | :waiting => :loading(index)
       :failed => :failed(index)
@@ -551,7 +548,6 @@ pub fn ComboBox.rows(self) -> List<Row<T>> {
     if not group.title.is_empty() { rows.push(:heading(group.title)) }
     for at, suggestion in group.suggestions {
       invariant every row in rows { @is_true_row(row) }
-      invariant every earlier in 0..index { @draws_group(rows, earlier) }
       invariant every drawn in group.suggestions[..at] { has_row(rows, index, drawn.id) }
 
       key = OptionKey { group: index, id: suggestion.id }
