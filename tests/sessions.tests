@@ -318,9 +318,8 @@ fn random_call(edit rng: random.Rng) -> Step {
 
 // Generated lists are short, and seldom get as far as a second page or a highlight that has to
 // move.
-test "the rules hold in long sessions that are mostly typing, waiting and answers" {
-  var rng = random.new(each(0..60))
-  other_calls = each(0, 8)
+fn run_long_session(seed: u64, other_calls: Size) {
+  var rng = random.new(seed)
   var session = Session(Setup {
     titles: [true, false, true][..1 + rng.below(3)],
     min_length: one_of(edit rng, [0, 1, 1, 2]),
@@ -346,4 +345,12 @@ test "the rules hold in long sessions that are mostly typing, waiting and answer
   }
 
   session.finish()
+}
+
+test "the rules hold in long sessions that are mostly typing, waiting and answers" {
+  run_long_session(u64(each(0..60)), other_calls: each(0, 8))
+}
+
+test "the rules hold in a long session from any seed" (seed: u64) {
+  run_long_session(seed, other_calls: 4)
 }
