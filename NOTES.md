@@ -12,12 +12,14 @@
 4. Escape from a preview restores exactly what I typed, and where my caret was.
 5. Results never change what I typed, a preview or what I accepted, and never reopen a popup that I closed.
 6. What I accept is the option that I saw highlighted, and it stops counting once I change the text.
+7. Sending a request, asking for more and a failed request never change the field or the highlight.
+8. The options that I see are the ones that their source sent for that query, and a preview shows its option's text.
 
 ## Other rules that a user would notice
 - An older query's options stay listed, marked as stale, until newer ones arrive, even if the newer request fails. They can complete the text and be accepted.
 - Text that's too short to look up closes the popup and forgets its options, and so does accepting a value.
 - A closed popup asks for nothing, and the delays start afresh when typing resumes. Up or Down opens it, and moves the highlight if it has options.
-- A failed request is sent again only when the popup is reopened or `load_more` is called.
+- A failed request is sent again only when Up, Down or `open` reopens the popup, or `load_more` is called.
 - Only typing at the end of the text completes it. Pasting and composing with an input method don't.
 - The first option that begins with the typed text completes it and is highlighted. The match ignores case, but not accents. The typed letters keep their case until the option is accepted.
 - Typing on through a completion stays with the same option for as long as it matches.
@@ -27,4 +29,4 @@
 - The arrows go from the last option to the typed text, and then to the first. Reaching a group's last option fetches its next page, and Down waits for that page at the bottom of the popup.
 - Escape also closes the popup. Losing the focus does the same as Escape.
 - With nothing highlighted, Enter accepts the field's text, even if it's empty, unless a value is accepted already. Tab does so only for a preview.
-- An id that's repeated within a group is listed once, where it first came.
+- An id that's repeated within a group is listed once, where it first came. Options with different ids are all listed, even if they read the same.

@@ -62,13 +62,38 @@ After each event, draw `field` and `rows()`, and set your timer by `next_poll_in
 - Each call takes time in proportion to the text and the options listed.
 
 ## What's proved
-These hold for any order of events. The proofs are checked for values of type Text.
-- Within a group, results for an older query never replace newer ones, and a newer query's first page is never refused. One group's results leave the other groups alone.
-- Late results never move the highlight off an option that is still listed, and the highlight is never on one that isn't.
-- After an edit that deletes text, nothing is completed until the next edit, whatever results arrive.
-- A completion only adds to the typed text, and exactly what it adds is selected.
-- Escape restores the typed text and its selection, after any previews, requests and answers.
-- Results never change the typed text, a preview or the accepted value, and never open or close the popup.
-- Enter and Tab accept the highlighted option, and a click accepts its own option if that's still listed. The accepted value's text is always the typed text.
+These hold for any order of events. The proofs are checked for values of type Text, and assume the claims of std and unicode. proved.stet has the rules that span several calls.
 
-proved.stet has the rules that span several calls. The proofs are about the box's state. That `rows()` draws it correctly and that a batch's options are the ones stored are only tested, by examples and by random sessions that are compared with a plain record. So are what each edit does to the text, which option completes it, where the arrows go, paging, and when requests are due.
+**Results**
+- Within a group, results for an older query never replace newer ones, and a newer query's first page is never refused. Any change to the typed text starts a newer query. One group's results leave the other groups alone.
+- Every option that a group lists was delivered to it for the query that it's listed for. A first page replaces the group's options, and a later one is only added in its turn to its own query's. The batches' order is kept, and each id is listed once, where it first came.
+- Results never change the typed text, a preview or the accepted value, and never open or close the popup.
+
+**The highlight and the field**
+- Late results never move the highlight off an option that is still listed, and the highlight is never on one that isn't.
+- `poll`, `load_more` and `report_failure` never change the field, the highlight, the options or the accepted value.
+- After Up or Down, the field shows the highlighted option's text, or the typed text if none is highlighted.
+- Escape restores the typed text and its selection, after any previews, requests and answers.
+- After an edit that deletes text, nothing is completed until the next edit, whatever results arrive. That includes a widget's edit that's reported as typing, if it leaves no more text than was outside the selection.
+- A completion only adds to the typed text. What it adds is the end of the highlighted option's text, and exactly that is selected.
+- Typing and pasting replace exactly the selection. Backspace and Delete remove only the selection, or else text next to the caret on their own side.
+
+**Accepting**
+- Enter and Tab accept the highlighted option, and a click accepts its own option if that's still listed. With none highlighted, a key can only accept the field's text.
+- The accepted value's text is always the typed text. The value stays until that text changes, another value is accepted or `reset` is called.
+
+**Rows and requests**
+- An open popup has a row for every listed option and every failed group, and a closed one has no rows. An option's row has its own text and value, and says truly whether it's highlighted or stale. A `loading`, `more` or `failed` row names a group that's in that state.
+- `poll` asks only for the typed text, and only while the popup is open. When `next_poll_in` is zero, it asks every group that has something to ask for. An older query's failure changes nothing.
+
+## What's only tested
+- Which option completes the text, and that it begins with what was typed. The same goes for a completion being offered at all.
+- Where the arrows and the caret go, how much one Backspace or Delete removes, and when the popup opens.
+- The order of the rows, that none is drawn twice, the headings, and that a `loading` or `more` row is there when it should be.
+- When requests are due or awaited, when the next page is wanted, which cursor it's asked for with, and that its answer is taken.
+
+Besides examples, random sessions make every call that changes a box, and compare it with a plain model after each step. They vary all of the `Options`, and use accents, flags, renamed options, repeated ids, and answers that are late, repeated or lost. The package hasn't been tried with a real text widget or input method.
+
+## What's checked at run time
+- `load_more` panics on a group that the box doesn't have, and `receive`, `report_failure` and `is_awaited` panic on a request that fails `could_have_sent`. The proofs take every other request to be the box's own.
+- Building a `Field` directly panics if an offset is outside the text or inside a character. `Field.of` and `select` refuse those instead.
