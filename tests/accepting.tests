@@ -1,4 +1,5 @@
-import ../combobox { Key, Suggestion }
+import ../combobox { Cause, Key, Suggestion }
+import ../helpers { parse_field }
 import ./driver { Driver }
 
 // The field shows "pa[ris]".
@@ -75,4 +76,11 @@ test "the caller can fill in a value, and clear it" {
   expect driver.accepted() == "<saved>" and driver.field() == "Oslo|" and not driver.box.is_open
   driver.box.reset()
   expect driver.accepted() is none and driver.field() == "|"
+}
+
+test "a widget's report of the accepted text doesn't reopen the popup, wherever its caret is" {
+  var driver = completing()
+  driver.press(:enter)
+  driver.apply(:native(parse_field("|Paris"), each(Cause.all)))
+  expect not driver.box.is_open and driver.field() == "|Paris" and driver.accepted() == "<Paris>"
 }

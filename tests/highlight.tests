@@ -1,4 +1,5 @@
-import ../combobox { Key, Options }
+import ../combobox { Cause, Key, Options }
+import ../helpers { parse_field }
 import ./driver { Driver, batch_with_ids }
 
 test "the arrows preview each option in turn, and then what was typed" {
@@ -131,4 +132,17 @@ test "an empty field can be opened only if it's long enough to look up" {
   lenient.box.open()
   lenient.answer(lenient.wait(0s)[0], ["one"])
   expect lenient.popup() == "one"
+}
+
+test "a widget's report that only moves the caret in a preview isn't typing" {
+  var driver = Driver()
+  driver.answer(driver.ask("pa"), ["Paris", "Parma"])
+  driver.press(:down)
+
+  // Many widgets move their caret to the start when they're given new text.
+  driver.apply(:native(parse_field("|Parma"), each(Cause.all)))
+  expect driver.field() == "|Parma" and driver.popup() == "Paris >Parma"
+  expect driver.wait().is_empty()
+  driver.press(:escape)
+  expect driver.field() == "pa|"
 }

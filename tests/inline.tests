@@ -145,3 +145,11 @@ test "an echo of the selection that Escape restored doesn't reopen the popup" {
   driver.apply(:native(parse_field("[pa]"), :other))
   expect not driver.box.is_open and driver.box.field.caret == 0
 }
+
+test "a widget that drops a completion's selection hasn't typed it, unless it says so" {
+  var driver = completing()
+  cause = each(Cause.all)
+  driver.apply(:native(parse_field("paris|"), cause))
+  driver.press(:escape)
+  expect driver.field() == if cause is :deleting | :other { "pa|" } else { "paris|" }
+}
