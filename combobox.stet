@@ -123,7 +123,22 @@ pub fn ComboBox.new(take options: Options = Options {}) -> ComboBox<T> {
 pub fn ComboBox.apply(edit self, change: Edit, now: MonotonicTime) {
   spec expected = (old @field).edited(change)
 
-  claim if is_echo(old @field, expected) { identical(self, old self) } else { @typed == expected }
+  claim if is_echo(old @field, expected) {
+    identical(self, old self)
+  } else if is_caret_move(old @field, change) {
+    @field == expected and @is_done_completing()
+  } else {
+    @typed == expected
+  }
+
+  // Text that the user didn't enter never counts as typed, and doesn't open the popup.
+  claim if (old self).is_valid() and is_caret_move(old @field, change) {
+    @typed.text == old @typed.text
+      and @is_open == old @is_open
+      and @highlight == old @highlight
+      and if old @showing != :typed { @typed == old @typed }
+  }
+
   claim if @typed.text != old @typed.text { @query_number > old @query_number }
 
   // What was accepted counts for exactly as long as the text stays the same.
@@ -135,7 +150,7 @@ pub fn ComboBox.apply(edit self, change: Edit, now: MonotonicTime) {
 
   // Deleting text never triggers completion, whatever the edit calls itself.
   claim if not is_echo(old @field, expected) and is_deletion(old @field, change) {
-    @field == @typed and @is_done_completing()
+    @field == expected and @is_done_completing()
   }
 
   edited = @field.edited(change)
@@ -615,6 +630,16 @@ pub spec fn ComboBox.is_done_completing(self) -> Bool {
 pub spec fn is_echo(before: Field, after: Field) -> Bool {
   after == before
     or after == Field { text: before.text, anchor: before.caret, caret: before.anchor }
+}
+
+// A widget reports the text that it had already, and hasn't entered any of it over the selection.
+spec fn is_caret_move(before: Field, change: Edit) -> Bool {
+  change is :native(after, cause)
+    and after.text == before.text
+    and (cause is :deleting | :other
+      or before.anchor == before.caret
+      or after.anchor != after.caret
+      or after.caret != max(before.anchor, before.caret))
 }
 
 // The edit says that it deletes, or it leaves no more than the text that wasn't selected.

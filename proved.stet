@@ -1,7 +1,7 @@
 // Rules about several calls, each as a function that makes them. This file is only here for its
 // proofs, and the package's users can't import it.
 import ./combobox {
-  Accepted, Batch, ComboBox, Edit, Key, OptionKey, Options, Request, Suggestion, is_deletion,
+  Accepted, Batch, ComboBox, Edit, Field, Key, OptionKey, Options, Request, Suggestion, is_deletion,
   is_echo,
 }
 import ./group { is_among }
@@ -10,6 +10,8 @@ import ./group { is_among }
 pub type Event =
   | key(Key)
   | select(Int, Int)
+  // A widget reports the text that it was given, with this selection.
+  | report(Int, Int, MonotonicTime)
   | choose(OptionKey)
   | accept(Accepted<Text>)
   | reset(Text)
@@ -26,6 +28,9 @@ fn handle(edit box: ComboBox<Text>, event: Event) {
   match event {
     :key(key) => _ = box.press(key)
     :select(anchor, caret) => _ = box.select(anchor, caret)
+    :report(anchor, caret, now) => if Field.of(box.field.text, anchor, caret) is some(reported) {
+      box.apply(:native(reported, :other), now)
+    }
     :choose(key) => _ = box.choose(key)
     :accept(value) => box.accept(value)
     :reset(text) => box.reset(text)
@@ -151,7 +156,8 @@ pub fn browse_then_escape(edit box: ComboBox<Text>, events: [Event]) {
       :key(:up | :down | :escape) | :open | :close | :load_more(_) => true
       :poll(_) | :answer(_, _) | :failure(_) => true
       // In the typed text itself, these would move the caret that Escape restores.
-      :key(:left | :right | :home | :end) | :select(_, _) => box.showing != :typed
+      :key(:left | :right | :home | :end) | :select(_, _) | :report(_, _, _) =>
+        box.showing != :typed
       :key(:enter | :tab) | :choose(_) | :accept(_) | :reset(_) => false
     }
 

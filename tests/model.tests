@@ -61,7 +61,16 @@ fn Model.show_typed(edit self) {
 pub fn Model.apply(edit self, change: Edit, now: MonotonicTime) {
   edited = after_edit(@field, change)
   if parts(edited) == parts(@field) { return }
-  (head, _, tail) = parts(@field)
+  (head, selected, tail) = parts(@field)
+  is_retyped = not selected.is_empty()
+    and edited == caret_between(head + selected, tail)
+    and change is not :native(_, :deleting | :other)
+
+  if edited.text == @field.text and not is_retyped {
+    @move_caret(edited)
+    return
+  }
+
   adds_at_end = tail.is_empty()
     and edited.text.strip_prefix(head) is some(added)
     and not added.is_empty()

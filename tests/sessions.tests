@@ -38,7 +38,14 @@ type Id = Int where 0 <= it <= 10
 data Found { id: Id, word: Word }
 
 // What a text widget did by itself. It may report any cause for it.
-type Native = letter(Letter) | backspace | delete | echo | reversed_echo | replace(Word, u8, u8)
+type Native =
+  | letter(Letter)
+  | backspace
+  | delete
+  | echo
+  | reversed_echo
+  | reselect(u8, u8)
+  | replace(Word, u8, u8)
 
 // A u8 picks an offset, or one of the groups, or of the requests or rows so far, counting from the
 // end.
@@ -168,15 +175,14 @@ fn reported(shown: Field, native: Native) -> Field {
     :delete => after_edit(shown, :delete)
     :echo => shown
     :reversed_echo => Field { text: shown.text, anchor: shown.caret, caret: shown.anchor }
-    :replace(word, anchor, caret) => {
-      offsets = List.filled_by(word.text.size + 1, at => at).filter(at => word.text.is_boundary(at))
-      Field {
-        text: word.text,
-        anchor: picked(offsets, anchor) else 0,
-        caret: picked(offsets, caret) else 0,
-      }
-    }
+    :reselect(anchor, caret) => with_selection(shown.text, anchor, caret)
+    :replace(word, anchor, caret) => with_selection(word.text, anchor, caret)
   }
+}
+
+fn with_selection(text: Str, anchor: u8, caret: u8) -> Field {
+  offsets = List.filled_by(text.size + 1, at => at).filter(at => text.is_boundary(at))
+  Field { text, anchor: picked(offsets, anchor) else 0, caret: picked(offsets, caret) else 0 }
 }
 
 fn Session.change(edit self, change: Edit) {
@@ -300,6 +306,8 @@ fn random_call(edit rng: random.Rng) -> Step {
     :native(:delete, cause),
     :native(:echo, cause),
     :native(:reversed_echo, cause),
+    :native(:reselect(first, second), cause),
+    :native(:reselect(0, 0), cause),
     :native(:replace(word, first, second), cause),
     :native(:replace(word, 0, 0), cause),
     :paste(word),
