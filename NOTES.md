@@ -25,6 +25,7 @@
 - Typing on through a completion stays with the same option for as long as it matches.
 - Editing a preview or a completion makes what's left of it the typed text. Moving the caret in one doesn't, so Escape still undoes it.
 - An edit that changes neither the text nor what's selected is ignored, even if it reverses the selection, as a widget's echo may.
+- A widget's edit that leaves the text as it was only moves the caret, unless the widget says that the selected text was typed, pasted or composed again.
 - Backspace, Delete, Left and Right work on whole characters, as a person sees them.
 - The arrows go from the last option to the typed text, and then to the first. Reaching a group's last option fetches its next page, and Down waits for that page at the bottom of the popup.
 - Escape also closes the popup. Losing the focus does the same as Escape.

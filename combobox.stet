@@ -139,14 +139,9 @@ pub fn ComboBox.apply(edit self, change: Edit, now: MonotonicTime) {
       and if old @showing != :typed { @typed == old @typed }
   }
 
-  claim if @typed.text != old @typed.text { @query_number > old @query_number }
-
   // What was accepted counts for exactly as long as the text stays the same.
-  claim if @typed.text == old @typed.text {
-    identical(@accepted, old @accepted)
-  } else {
-    @accepted is none
-  }
+  claim if @typed.text == old @typed.text { identical(@accepted, old @accepted) }
+  claim if (old self).is_valid() and @typed.text != old @typed.text { @accepted is none }
 
   // Deleting text never triggers completion, whatever the edit calls itself.
   claim if not is_echo(old @field, expected) and is_deletion(old @field, change) {
@@ -157,6 +152,10 @@ pub fn ComboBox.apply(edit self, change: Edit, now: MonotonicTime) {
 
   // Text widgets also report the changes that their program made, which the user didn't type.
   if edited.looks_like(@field) { return }
+  if @field.is_only_reselected_by(change) {
+    @move_caret(edited)
+    return
+  }
 
   is_long_enough = @is_long_enough(edited.text)
   if edited.text != @typed.text {

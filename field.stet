@@ -43,6 +43,16 @@ internal fn Field.looks_like(self, other: Field) -> Bool {
   @text == other.text and @start() == other.start() and @end() == other.end()
 }
 
+// The text also stays the same if the user enters it again over the selection, but that's an edit.
+internal fn Field.is_only_reselected_by(self, change: Edit) -> Bool {
+  :native(reported, cause) = change else return false
+  is_entered_again = cause is :typing | :pasting | :composing
+    and @start() < @end()
+    and reported.start() == reported.end() == @end()
+
+  reported.text == @text and not is_entered_again
+}
+
 internal fn Field.edited(self, change: Edit) -> Field {
   // The box's claims are about this result, so it has to be the edit that the user made.
   spec before = @text[..min(@anchor, @caret)]
