@@ -50,6 +50,14 @@ test "a widget's deletion doesn't complete, even if it's reported as typing" {
   expect driver.field() == drawing
 }
 
+test "nor does one that takes the end off a completion, and leaves some of what was selected" {
+  var driver = completing()
+  driver.apply(:native(parse_field("pari|"), each(Cause.all)))
+  expect driver.field() == "pari|" and driver.box.highlight is none
+  driver.answer(driver.wait()[0], ["Paris"])
+  expect driver.field() == "pari|"
+}
+
 test "of a widget's other edits, only typing completes" {
   var driver = completing()
   cause = each(Cause.all)
