@@ -641,13 +641,23 @@ spec fn is_caret_move(before: Field, change: Edit) -> Bool {
       or after.caret != max(before.anchor, before.caret))
 }
 
-// The edit says that it deletes, or it leaves no more than the text that wasn't selected.
+// The edit says that it deletes, leaves no more than the text that wasn't selected, or cuts off the
+// end of the text.
 pub spec fn is_deletion(before: Field, change: Edit) -> Bool {
   match change {
     :backspace | :delete | :native(_, :deleting) => true
     :insert(text) | :paste(text) => text.size == 0
     :native(after, _) => after.text.size <= before.text.size - (before.anchor - before.caret).abs()
+      or is_cut_short(before, after.text)
   }
+}
+
+// If just one character of the selection is left, the user may have typed that character.
+spec fn is_cut_short(before: Field, text: Str) -> Bool {
+  start = min(before.anchor, before.caret)
+  text.size < before.text.size
+    and before.text.starts_with(text)
+    and (text.size <= start or unicode.grapheme_count(text[start..]) != 1)
 }
 
 spec fn ComboBox.has_accepted(self, expected: Suggestion<T>?) -> Bool {

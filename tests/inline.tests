@@ -58,6 +58,17 @@ test "nor does one that takes the end off a completion, and leaves some of what 
   expect driver.field() == "pari|"
 }
 
+test "wherever a widget cuts a completion short, only typing its next character completes again" {
+  characters = ["p", "e\u{301}", "🇳🇴", "a", "é", "s"]
+  typed = each(1..characters.size)
+  left = each(0..characters.size)
+  cause = each(Cause.all)
+  var driver = Driver()
+  driver.answer(driver.ask(characters[..typed].join("")), [characters.join("")])
+  driver.apply(:native(Field.with_caret_at_end(characters[..left].join("")), cause))
+  expect (driver.box.showing == :completion) == (cause == :typing and left == typed + 1)
+}
+
 test "of a widget's other edits, only typing completes" {
   var driver = completing()
   cause = each(Cause.all)

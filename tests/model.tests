@@ -75,6 +75,7 @@ pub fn Model.apply(edit self, change: Edit, now: MonotonicTime) {
     and edited.text.strip_prefix(head) is some(added)
     and not added.is_empty()
     and edited == caret_between(edited.text, "")
+    and not (change is :native(_, _) and could_be_left_by_deleting(added, selected))
 
   is_new_text = edited.text != @typed.text
   @typed = edited
@@ -88,6 +89,11 @@ pub fn Model.apply(edit self, change: Edit, now: MonotonicTime) {
   followed = @highlight
   @show_typed()
   if not @complete(followed) { @complete_with_first() }
+}
+
+// One character is taken to be typed, or nobody could type on through a completion.
+fn could_be_left_by_deleting(added: Str, selected: Str) -> Bool {
+  characters(added).size > 1 and selected.starts_with(added) and added != selected
 }
 
 fn plain(characters: [Text]) -> List<Text> {

@@ -42,6 +42,7 @@ type Native =
   | letter(Letter)
   | backspace
   | delete
+  | cut_short(u8)
   | echo
   | reversed_echo
   | reselect(u8, u8)
@@ -173,6 +174,10 @@ fn reported(shown: Field, native: Native) -> Field {
     :letter(letter) => after_edit(shown, :insert(letter.text))
     :backspace => after_edit(shown, :backspace)
     :delete => after_edit(shown, :delete)
+    :cut_short(pick) => {
+      end = with_selection(shown.text, pick, pick).caret
+      Field.with_caret_at_end(shown.text[..end])
+    }
     :echo => shown
     :reversed_echo => Field { text: shown.text, anchor: shown.caret, caret: shown.anchor }
     :reselect(anchor, caret) => with_selection(shown.text, anchor, caret)
@@ -304,6 +309,8 @@ fn random_call(edit rng: random.Rng) -> Step {
     :native(:letter(:a), cause),
     :native(:backspace, cause),
     :native(:delete, cause),
+    :native(:cut_short(1), cause),
+    :native(:cut_short(first), cause),
     :native(:echo, cause),
     :native(:reversed_echo, cause),
     :native(:reselect(first, second), cause),
