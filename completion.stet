@@ -6,7 +6,7 @@ import unicode
 import ./field { Edit, Field }
 import ./group { Group, OptionKey }
 
-// Only typing at the end of the text invites a completion. The sizes are checked as well as the
+// Only typing at the end of the text invites a completion. The text is checked as well as the
 // cause, because some on-screen keyboards report a deletion as typing.
 internal fn is_invited(before: Field, change: Edit, after: Field) -> Bool {
   kept = before.text[..before.start()]
@@ -15,6 +15,17 @@ internal fn is_invited(before: Field, change: Edit, after: Field) -> Bool {
     and after.start() == after.text.size
     and after.text.size > kept.size
     and after.text.starts_with(kept)
+    and (change is :insert(_) or not looks_cut_short(before, after))
+}
+
+// A keyboard may delete from the end, and leave part of the selection. If it leaves one character,
+// that can't be told from typing on through a completion, and is taken for that.
+fn looks_cut_short(before: Field, after: Field) -> Bool {
+  require after.text.is_boundary(before.start())
+
+  after.text.size < before.text.size
+    and before.text.starts_with(after.text)
+    and unicode.grapheme_count(after.text[before.start()..]) != 1
 }
 
 internal fn first_match<T: Owned>(typed: Str, groups: [Group<T>]) -> OptionKey? {
