@@ -126,6 +126,16 @@ test "opening the popup again retries what failed" {
   expect driver.popup() == "one"
 }
 
+test "so does pasting the same text again, if that opens the popup" {
+  var driver = Driver()
+  driver.box.report_failure(driver.ask("12 Main St"))
+  driver.box.close()
+  expect driver.box.select(0, 10)
+  driver.apply(:paste("12 Main St"))
+  expect driver.popup() == "(loading)"
+  expect driver.wait().map(request => request.query) == ["12 Main St"]
+}
+
 test "an empty field can be opened only if it's long enough to look up" {
   var strict = Driver(), lenient = Driver(Options { min_length: 0 })
   expect strict.box.press(:down) == :ignored and not strict.box.is_open
