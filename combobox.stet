@@ -102,6 +102,15 @@ pub type ComboBox<T: Owned> {
     }
   }
 
+  // However the popup opens, it doesn't show a failure from before, and asks for that again.
+  claim every pub method {
+    if (old self).is_valid() and @is_open and not old @is_open {
+      every index, group in old @groups {
+        if group.status == :failed { @groups[index].status == :wanted }
+      }
+    }
+  }
+
   // Once completion has stopped, only an edit can allow it again.
   claim every pub method except [apply] {
     if (old self).is_valid() and not old @may_complete { @is_done_completing() }

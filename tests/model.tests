@@ -79,7 +79,7 @@ pub fn Model.apply(edit self, change: Edit, now: MonotonicTime) {
 
   is_new_text = edited.text != @typed.text
   @typed = edited
-  @is_open = @is_long_enough()
+  if @is_long_enough() { @open() } else { @is_open = false }
   @was_typing = change is :insert(_) | :native(_, :typing) and adds_at_end and @is_open
   if is_new_text {
     @accepted = none
