@@ -180,7 +180,7 @@ pub fn ComboBox.apply(edit self, change: Edit, now: MonotonicTime) {
   preferred = @highlight
   @typed = edited
   @show_typed()
-  @is_open = is_long_enough
+  if is_long_enough { @open() } else { @is_open = false }
   if preferred is some(key) and @complete_with(key) { return }
   @complete_with_first()
 }
