@@ -75,6 +75,21 @@ test "only the current request's failure is shown, and it isn't sent again by it
   expect driver.popup() == ">Paris"
 }
 
+test "a request that timed out and then fails doesn't fail its second try" {
+  var driver = Driver()
+  first = driver.ask("p")
+  driver.box.report_failure(first)
+  driver.box.load_more(0)
+  second = driver.wait(0s)[0]
+  driver.box.report_failure(first)
+  expect driver.popup() == "(loading)"
+  expect driver.box.is_awaited(second) and not driver.box.is_awaited(first)
+
+  // An answer is as good from either.
+  driver.answer(each(first, second), ["Paris"])
+  expect driver.popup() == ">Paris"
+}
+
 test "an id that's repeated is listed once" {
   var driver = Driver()
   driver.answer(driver.ask("p"), ["Paris", "Perth", "Paris"])
