@@ -2,8 +2,8 @@
 // the requests that it should make.
 import ../combobox { Batch, OptionKey, Options, Request, Suggestion }
 
-// A version counts the times that the typed text has changed.
-pub data Sent { request: Request, version: Int, has_failed: Bool = false }
+// A version counts the times that the typed text has changed, and a position is in `Ledger.sent`.
+pub data Sent { request: Request, version: Int, position: Int, has_failed: Bool = false }
 pub data Delivery { sent: Sent, batch: Batch<Text> }
 pub data Listed { key: OptionKey, suggestion: Suggestion<Text> }
 
@@ -98,9 +98,7 @@ pub fn Ledger.has_failed(self, group: Int) -> Bool {
 }
 
 pub fn Ledger.is_awaited(self, sent: Sent) -> Bool {
-  @unanswered(sent.request.group) is some(at)
-    and is_same_question(sent, @sent[at])
-    and not @sent[at].has_failed
+  @unanswered(sent.request.group) == sent.position and not @sent[sent.position].has_failed
 }
 
 // Names the row that ends a group, if there is one.
@@ -119,7 +117,10 @@ pub fn Ledger.due_in(self, now: MonotonicTime) -> Duration? {
 }
 
 pub fn Ledger.send(edit self, requests: [Request]) {
-  for request in requests { @sent.push(Sent { request, version: @version }) }
+  for request in requests {
+    @sent.push(Sent { request, version: @version, position: @sent.size })
+  }
+
   @owed.clear()
   @edit_times.clear()
 }
@@ -135,9 +136,7 @@ pub fn Ledger.deliver(edit self, sent: Sent, batch: Batch<Text>) -> Bool {
 }
 
 pub fn Ledger.time_out(edit self, sent: Sent) {
-  if @is_awaited(sent) and @unanswered(sent.request.group) is some(at) {
-    @sent[at].has_failed = true
-  }
+  if @is_awaited(sent) { @sent[sent.position].has_failed = true }
 }
 
 // Wants whatever a group's last row offers, if it's one of these.
