@@ -19,7 +19,7 @@
 - An older query's options stay listed, marked as stale, until newer ones arrive, even if the newer request fails. They can complete the text and be accepted.
 - Text that's too short to look up closes the popup and forgets its options, and so does accepting a value.
 - A closed popup asks for nothing, and the delays start afresh when typing resumes. Up or Down opens it, and moves the highlight if it has options.
-- A failed request is sent again only when the popup reopens, whatever opens it, or `load_more` is called.
+- A failed request is sent again only when the popup reopens, whatever opens it, or `load_more` is called. After that, the first try's answer is still taken, but its failure is ignored.
 - Only typing at the end of the text completes it. Pasting and composing with an input method don't. Nor does a widget's typing that could as well have been a deletion from the end, as from "pa[ris]" to "pari", unless it enters just one character.
 - The first option that begins with the typed text completes it and is highlighted. The match ignores case, but not accents. The typed letters keep their case until the option is accepted.
 - Typing on through a completion stays with the same option for as long as it matches.

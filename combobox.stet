@@ -426,7 +426,10 @@ pub fn ComboBox.is_awaited(self, request: Request) -> Bool {
   require @could_have_sent(request)
 
   group = @groups[request.group]
-  request.query_number == @query_number and group.status == :waiting and group.expects(request)
+  group.status == :waiting
+    and request.number == group.request_count
+    and request.query_number == @query_number
+    and group.expects(request)
 }
 
 pub fn ComboBox.could_have_sent(self, request: Request) -> Bool {
@@ -694,7 +697,7 @@ pub spec fn ComboBox.lists(self, group: Size, suggestion: Suggestion<T>) -> Bool
 
 spec fn ComboBox.keeps_or_forgets_options(self, earlier: ComboBox<T>) -> Bool {
   @groups.size == earlier.groups.size and every index, group in @groups {
-    identical(group, Group { ..earlier.groups[index], status: group.status })
+    group.differs_only_in_requests(earlier.groups[index])
       or (group.suggestions.size == 0 and @query_number > earlier.query_number)
   }
 }
@@ -715,9 +718,7 @@ spec fn ComboBox.leaves_other_groups(self, earlier: ComboBox<T>, changed: Size) 
 spec fn ComboBox.differs_only_in_requests(self, earlier: ComboBox<T>) -> Bool {
   identical(self, ComboBox { ..earlier, groups: @groups, burst: @burst })
     and @groups.size == earlier.groups.size
-    and every index, group in earlier.groups {
-      identical(@groups[index], Group { ..group, status: @groups[index].status })
-    }
+    and every index, group in earlier.groups { @groups[index].differs_only_in_requests(group) }
 }
 
 // An option's row has that option's text and value, and any other row names a group that it's true

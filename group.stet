@@ -18,6 +18,8 @@ pub type Request {
   // A later query has a higher number, even if its text is the same as an earlier one's.
   pub readonly query_number: Size,
   pub readonly page_index: Size,
+  // Counts the group's requests, so a second try isn't equal to the first.
+  pub readonly number: Size,
 }
 
 pub Request is Equal
@@ -31,6 +33,7 @@ internal type Status = wanted | waiting | answered | failed
 internal data Group<T: Owned> {
   title: Text,
   status: Status = :wanted,
+  request_count: Size = 0,
   // The query that the suggestions are for, which may be older than the current one.
   query_number: Size = 0,
   page_count: Size = 0,
@@ -42,10 +45,12 @@ internal data Group<T: Owned> {
 internal fn Group.ask(edit self, group: Size, query: Str, query_number: Size) -> Request? {
   if @status != :wanted { return none }
   @status = :waiting
+  @request_count += 1
+  number = @request_count
   if @query_number == query_number {
-    Request { group, query, query_number, page: @next_page, page_index: @page_count }
+    Request { group, query, query_number, page: @next_page, page_index: @page_count, number }
   } else {
-    Request { group, query, query_number, page: none, page_index: 0 }
+    Request { group, query, query_number, page: none, page_index: 0, number }
   }
 }
 
@@ -108,6 +113,10 @@ fn drop_repeats<T: Owned>(edit suggestions: List<Suggestion<T>>) {
 
 internal spec fn Group.is_valid(self) -> Bool {
   has_distinct_ids(@suggestions) and if @page_count == 0 { @suggestions.size == 0 }
+}
+
+internal spec fn Group.differs_only_in_requests(self, earlier: Group<T>) -> Bool {
+  identical(self, Group { ..earlier, status: @status, request_count: @request_count })
 }
 
 // The suggestions in order, apart from any whose id has come before.
