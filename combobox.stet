@@ -206,6 +206,7 @@ pub fn ComboBox.press(edit self, key: Key) -> Outcome {
   // A preview doesn't touch what was typed, and Escape restores it.
   claim if key is :up | :down | :escape { @typed == old @typed }
   claim if result != :accepted and old @showing != :typed { @typed == old @typed }
+  claim if result != :accepted and (old self).is_valid() { @typed.text == old @typed.text }
   claim if key == :escape and (old self).is_valid() { @field == old @typed and not @is_open }
 
   // The arrows show the highlighted option's own text, or else what was typed.
@@ -401,6 +402,11 @@ pub fn ComboBox.receive(edit self, request: Request, take batch: Batch<T>) -> Bo
   claim @typed == old @typed and @is_open == old @is_open and identical(@accepted, old @accepted)
   claim if (old self).is_valid() and old @showing == :preview {
     @field == old @field and @showing == :preview
+  }
+
+  // Once completion has stopped, as it does after a deletion, they can't touch the field at all.
+  claim if (old self).is_valid() and (old self).is_done_completing() {
+    @field == old @field and @showing == old @showing
   }
 
   edit group = @groups[request.group]

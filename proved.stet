@@ -128,6 +128,26 @@ pub fn delete_then_handle(
   }
 }
 
+// While the user then waits, the field stays exactly as the deletion left it.
+pub fn delete_then_wait(
+  edit box: ComboBox<Text>,
+  deletion: Edit,
+  now: MonotonicTime,
+  events: [Event],
+) {
+  proved require box.is_valid() and is_deletion(box.field, deletion)
+  spec left = (old box.field).edited(deletion)
+  claim is_echo(old box.field, left) or box.field == left
+
+  if box.field.edited(deletion).looks_like(box.field) { return }
+  box.apply(deletion, now)
+  for event in events {
+    invariant box.is_valid() and box.is_done_completing() and box.field == left
+
+    if event is :load_more(_) | :poll(_) | :answer(_, _) | :failure(_) { handle(edit box, event) }
+  }
+}
+
 // The highlight stays on its option through any requests, answers and failures, until an answer
 // drops that option.
 pub fn wait_with_highlight(edit box: ComboBox<Text>, key: OptionKey, events: [Event]) {
