@@ -111,6 +111,13 @@ pub type ComboBox<T: Owned> {
     }
   }
 
+  // A group only starts to wait for a request with a new number.
+  claim every pub method {
+    if (old self).is_valid() {
+      every index, group in old @groups { @groups[index].counts_on_from(group) }
+    }
+  }
+
   // Once completion has stopped, only an edit can allow it again.
   claim every pub method except [apply] {
     if (old self).is_valid() and not old @may_complete { @is_done_completing() }
@@ -339,6 +346,11 @@ pub fn ComboBox.poll(edit self, now: MonotonicTime) -> List<Request> {
       and @groups[request.group].status == :waiting
   }
 
+  // What's sent is awaited, so its answer will be taken.
+  claim if (old self).is_valid() {
+    every request in result { @is_awaited(request) }
+  }
+
   claim if (old self).next_poll_in(now) == 0s {
     every index, group in old @groups {
       if group.status == :wanted {
@@ -376,6 +388,11 @@ pub fn ComboBox.receive(edit self, request: Request, take batch: Batch<T>) -> Bo
   // Results for an older query never replace newer ones, and a newer query's are always taken.
   claim if request.query_number < before.query_number { not result }
   claim if request.query_number > before.query_number and request.page_index == 0 { result }
+  claim if (old self).is_awaited(request) { result }
+  claim if request.query_number == before.query_number and request.page_index == before.page_count {
+    result
+  }
+
   claim if result { @groups[request.group].query_number == request.query_number }
   claim if not result { identical(self, old self) }
 
@@ -423,6 +440,7 @@ pub fn ComboBox.report_failure(edit self, request: Request) {
   claim @differs_only_in_requests(old self) and @leaves_other_groups(old self, request.group)
   claim if (old self).is_awaited(request) { @groups[request.group].status == :failed }
   claim if request.query_number < @query_number { identical(self, old self) }
+  claim if not (old self).is_awaited(request) { identical(self, old self) }
 
   if @is_awaited(request) { @groups[request.group].status = :failed }
 }
@@ -690,6 +708,16 @@ pub spec fn ComboBox.is_listed(self, key: OptionKey) -> Bool {
 // Whether the request's group lists the options for its query, or for a later one.
 pub spec fn ComboBox.has_reached(self, request: Request) -> Bool {
   request.group < @groups.size and @groups[request.group].query_number >= request.query_number
+}
+
+// Whether the request's group has stopped waiting since it sent this, or has sent another.
+pub spec fn ComboBox.is_past(self, request: Request) -> Bool {
+  request.group < @groups.size
+    and if @groups[request.group].status == :waiting {
+      @groups[request.group].request_count > request.number
+    } else {
+      @groups[request.group].request_count >= request.number
+    }
 }
 
 // Whether the request's group lists its options as those of the request's query.

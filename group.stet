@@ -119,6 +119,13 @@ internal spec fn Group.differs_only_in_requests(self, earlier: Group<T>) -> Bool
   identical(self, Group { ..earlier, status: @status, request_count: @request_count })
 }
 
+internal spec fn Group.counts_on_from(self, earlier: Group<T>) -> Bool {
+  @request_count >= earlier.request_count
+    and if @status == :waiting and earlier.status != :waiting {
+      @request_count > earlier.request_count
+    }
+}
+
 // The suggestions in order, apart from any whose id has come before.
 internal spec fn without_repeats<T: Owned>(suggestions: [Suggestion<T>]) -> [Suggestion<T>] {
   // Nothing is made up, no id is lost, and none is repeated.

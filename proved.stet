@@ -69,6 +69,23 @@ pub fn takes_older_after_newer(
   box.receive(older, batch)
 }
 
+// A request that has failed is never awaited again, so it can't be taken for a later try.
+pub fn fail_then_run(edit box: ComboBox<Text>, request: Request, steps: [Step]) {
+  require box.could_have_sent(request), box.is_awaited(request)
+  proved require box.is_valid()
+  claim not box.is_awaited(request)
+
+  box.report_failure(request)
+  for step in steps {
+    invariant box.is_valid() and box.could_have_sent(request) and box.is_past(request)
+
+    match step {
+      :change(change, now) => box.apply(change, now)
+      :other(event) => handle(edit box, event)
+    }
+  }
+}
+
 // Whatever a group lists was delivered to it in answer to the very query that it's listed for. So
 // the rule above is about the options themselves, and not just about the numbers of their queries.
 pub fn run_session(
