@@ -2,8 +2,12 @@
 
 ## Open questions about the spec
 - "When to ask for more" could mean when to send a query, or when to fetch its next page. The package does both.
-- The spec doesn't say what happens when late results drop the highlighted option. A preview stays in the field with nothing highlighted, since the user may be about to edit it, and Enter then accepts it as plain text. A completion is withdrawn, and the new list may supply another.
-- The spec doesn't say what makes two options the same one. Here it's the same group and the same id, since two sources may use one id for different things.
+- The spec doesn't say what happens when late results drop the highlighted option. A preview stays in the field with nothing highlighted, since the user may be about to edit it, and Enter then accepts it as plain text. A completion is withdrawn, and the new list may supply another. If still later results bring the previewed option back, it isn't highlighted again, so Enter gives its text without its value. The alternative is to remember it until the user's next action.
+- Late results may give the previewed option other text. The field keeps the old text and the row shows the new, which is what Enter accepts. The alternative is to rewrite the preview, which rule 5 forbids.
+- The spec doesn't say what makes two options the same one. Here it's the same group and the same id, since two sources may use one id for different things. So the highlight doesn't follow an option from one group to another.
+- Some on-screen keyboards report a deletion as typing. From "par[is]" to "pari" could then be either, and it's taken as typing "i", so it completes. The alternative is that typing on through a completion in a widget never completes.
+- A group whose first page is empty but has a next one shows only its `more` row. The arrows can't reach that, so it takes `load_more`. The alternative is to fetch pages unasked until one has options.
+- A box can't tell another box's request from its own, and may list that answer as current, or panic. The alternative is for the caller to give each box an id.
 
 ## Rules that must always hold
 1. Results for an older query never replace newer ones.
@@ -13,7 +17,7 @@
 5. Results never change what I typed, a preview or what I accepted, and never reopen a popup that I closed.
 6. What I accept is the option that I saw highlighted, and it stops counting once I change the text.
 7. Sending a request, asking for more and a failed request never change the field or the highlight.
-8. The options that I see are the ones that their source sent for that query, and a preview shows its option's text.
+8. The options that I see are the ones that their source sent for that query, and an arrow previews its option's own text.
 
 ## Other rules that a user would notice
 - An older query's options stay listed, marked as stale, until newer ones arrive, even if the newer request fails. They can complete the text and be accepted.
@@ -26,7 +30,7 @@
 - Editing a preview or a completion makes what's left of it the typed text. Moving the caret in one doesn't, so Escape still undoes it.
 - An edit that changes neither the text nor what's selected is ignored, even if it reverses the selection, as a widget's echo may.
 - A widget's edit that leaves the text as it was only moves the caret, unless the widget says that the selected text was typed, pasted or composed again.
-- Backspace, Delete, Left and Right work on whole characters, as a person sees them.
+- Backspace, Delete, Left and Right work on whole characters, as a person sees them. If a widget puts the caret inside one, they take the part on their own side.
 - The arrows go from the last option to the typed text, and then to the first. Reaching a group's last option fetches its next page, and Down waits for that page at the bottom of the popup.
 - Escape also closes the popup. Losing the focus does the same as Escape.
 - With nothing highlighted, Enter accepts the field's text, even if it's empty, unless a value is accepted already. Tab does so only for a preview.

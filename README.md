@@ -55,17 +55,18 @@ After each event, draw `field` and `rows()`, and set your timer by `next_poll_in
 
 `ComboBox<T>.new(Options { … })` sets the titles of the `groups` (one, untitled), the `min_length` of a query (1), the `delay` after an edit (150 ms), the `max_delay` while typing goes on (600 ms), and `completes_inline` (true).
 
-- Offsets count UTF-8 bytes, so convert a browser's UTF-16 ones.
+- Offsets count UTF-8 bytes, so convert a browser's UTF-16 ones. They can't be inside a code point, but a widget may put one between a letter and its accent.
+- A widget may report back the text that you've just given it. But drop a report that comes after the box has moved on to other text, since it can't be told from an edit.
 - An option is known by its group and its `id`, so keep ids the same from one query to the next.
 - Each request takes one batch. To show cached results before fresh ones, make them two groups. To page, put your cursor or offset in the batch's `next_page`.
-- Give a request back only to the box that made it. Another box may take it for its own, or panic.
-- Each call takes time in proportion to the text and the options listed.
+- Give a request back only to the box that made it. Another box may take it for its own, or panic. So to start over while requests are out, call `reset`, and don't replace the box.
+- Each call takes time in proportion to the text and the options listed. The exception is a typed character with thousands of accents, which is read again for each option.
 
 ## What's proved
-These hold for any order of events. The proofs are checked for values of type Text, and assume the claims of std and unicode. proved.stet has the rules that span several calls.
+These hold for any order of events. The proofs are checked for sample types of value, and not for yours. They assume the claims of std and unicode. proved.stet has the rules that span several calls.
 
 **Results**
-- Within a group, results for an older query never replace newer ones, and a newer query's first page is never refused. Any change to the typed text starts a newer query. One group's results leave the other groups alone.
+- Within a group, results for an older query never replace newer ones, and neither a newer query's first page nor the answer to an awaited request is ever refused. Any change to the typed text starts a newer query. One group's results leave the other groups alone.
 - Every option that a group lists was delivered to it for the query that it's listed for. A first page replaces the group's options, and a later one is only added in its turn to its own query's. The batches' order is kept, and each id is listed once, where it first came.
 - Results never change the typed text, a preview or the accepted value, and never open or close the popup.
 
@@ -73,8 +74,8 @@ These hold for any order of events. The proofs are checked for values of type Te
 - Late results never move the highlight off an option that is still listed, and the highlight is never on one that isn't.
 - `poll`, `load_more` and `report_failure` never change the field, the highlight, the options or the accepted value.
 - After Up or Down, the field shows the highlighted option's text, or the typed text if none is highlighted.
-- Escape restores the typed text and its selection, after any previews, requests and answers.
-- After an edit that deletes text, nothing is completed until the next edit, whatever results arrive. That includes a widget's edit that's reported as typing, if it leaves no more text than was outside the selection.
+- Escape restores the typed text and its selection, after any previews, requests and answers. That includes a widget's reports that only move the caret in a preview or a completion. No key changes the typed text, unless it accepts a value.
+- After an edit that deletes text, nothing is completed until the next edit, and results leave the field exactly as it is. That includes a widget's edit that's reported as typing, if it leaves no more text than was outside the selection, or cuts off the end of the text. It doesn't include a cut that leaves exactly one selected character, which looks the same as typing it.
 - A completion only adds to the typed text. What it adds is the end of the highlighted option's text, and exactly that is selected.
 - Typing and pasting replace exactly the selection. Backspace and Delete remove only the selection, or else text next to the caret on their own side.
 
@@ -84,16 +85,18 @@ These hold for any order of events. The proofs are checked for values of type Te
 
 **Rows and requests**
 - An open popup has a row for every listed option and every failed group, and a closed one has no rows. An option's row has its own text and value, and says truly whether it's highlighted or stale. A `loading`, `more` or `failed` row names a group that's in that state.
-- `poll` asks only for the typed text, and only while the popup is open. When `next_poll_in` is zero, it asks every group that has something to ask for. An older query's failure changes nothing.
+- `poll` asks only for the typed text, and only while the popup is open. When `next_poll_in` is zero, it asks every group that has something to ask for.
+- Each request that `poll` returns is awaited. Only an awaited request's failure changes anything, and once it has failed, it's never awaited again. An older query's failure changes nothing.
+- Whenever the popup opens, each group that had failed wants another try.
 
 ## What's only tested
 - Which option completes the text, and that it begins with what was typed. The same goes for a completion being offered at all.
 - Where the arrows and the caret go, how much one Backspace or Delete removes, and when the popup opens.
 - The order of the rows, that none is drawn twice, the headings, and that a `loading` or `more` row is there when it should be.
-- When requests are due or awaited, when the next page is wanted, which cursor it's asked for with, and that its answer is taken.
+- When requests are due, that one stays awaited until it ends or the text changes, when the next page is wanted, and which cursor it's asked for with.
 
 Besides examples, random sessions make every call that changes a box, and compare it with a plain model after each step. They vary all of the `Options`, and use accents, flags, renamed options, repeated ids, and answers that are late, repeated or lost. The package hasn't been tried with a real text widget or input method.
 
 ## What's checked at run time
 - `load_more` panics on a group that the box doesn't have, and `receive`, `report_failure` and `is_awaited` panic on a request that fails `could_have_sent`. The proofs take every other request to be the box's own.
-- Building a `Field` directly panics if an offset is outside the text or inside a character. `Field.of` and `select` refuse those instead.
+- Building a `Field` directly panics if an offset is outside the text or inside a code point. `Field.of` and `select` refuse those instead.

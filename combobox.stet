@@ -135,7 +135,7 @@ pub fn ComboBox.new(take options: Options = Options {}) -> ComboBox<T> {
 }
 
 // Takes an edit that the user made to the field as it was shown. What's left of a preview or a
-// completion then counts as typed.
+// completion then counts as typed, unless a widget has only moved the caret in it.
 pub fn ComboBox.apply(edit self, change: Edit, now: MonotonicTime) {
   spec expected = (old @field).edited(change)
 
@@ -193,7 +193,7 @@ pub fn ComboBox.apply(edit self, change: Edit, now: MonotonicTime) {
 }
 
 // Takes a selection that the user made with a pointer or in a text widget. Returns false, and
-// changes nothing, if an offset is outside the field's text or inside a character.
+// changes nothing, if an offset is outside the field's text or inside a code point.
 pub fn ComboBox.select(edit self, anchor: Int, caret: Int) -> Bool {
   claim if (old self).is_valid() { @typed.text == old @typed.text }
   claim if old @showing != :typed { @typed == old @typed }

@@ -25,7 +25,7 @@ pub type Cause = typing | deleting | pasting | composing | other
 
 pub type Move = left | right | home | end
 
-// Returns none if an offset is outside the text or inside a character.
+// Returns none if an offset is outside the text or inside a code point.
 pub fn Field.of(text: Str, anchor: Int, caret: Int) -> Field? {
   if not text.is_boundary(anchor) or not text.is_boundary(caret) { return none }
   Field { text, anchor, caret }
