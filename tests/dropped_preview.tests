@@ -1,0 +1,124 @@
+// Late results drop the option that's being previewed, and later ones may list it again.
+import ../combobox { Batch, Cause, Key, Options, Request }
+import ../helpers { parse_field }
+import ./driver { Driver, batch, batch_with_ids }
+
+// Returns a box whose preview of Parma was dropped by the answer for "pa", and the request for
+// "par".
+fn with_parma_dropped() -> (Driver, Request) {
+  var driver = Driver()
+  driver.answer(driver.ask("p"), ["Paris", "Parma"])
+  pa = driver.ask("a")
+  par = driver.ask("r")
+  driver.press(:down)
+  driver.answer(pa, ["Paris", "Palermo"])
+  expect driver.field() == "Parma|" and driver.box.highlight is none
+  (driver, par)
+}
+
+test "a previewed option that comes back is highlighted, and accepted as it's now listed" {
+  (start, par) = with_parma_dropped()
+  var driver = start, answer = batch(["Paris", "Parma"])
+  answer.suggestions[1].value = "<new>"
+  expect driver.box.receive(par, answer)
+  expect driver.popup() == "Paris >Parma"
+  expect driver.field() == "Parma|" and driver.box.typed.text == "par"
+
+  key = each(Key.enter, Key.escape)
+  driver.press(key)
+  if key == :enter { expect driver.accepted() == "<new>" } else { expect driver.field() == "par|" }
+}
+
+test "a previewed option can come back renamed on a later page, after the caret has moved" {
+  (start, par) = with_parma_dropped()
+  var driver = start
+  driver.press(:left)
+  expect driver.box.receive(par, Batch { ..batch(["Paris"]), next_page: "2" })
+  driver.box.load_more(0)
+  expect driver.box.receive(driver.wait(0s)[0], batch_with_ids([("Parma", "Parma, Italy")]))
+  expect driver.popup() == "Paris >Parma, Italy" and driver.field() == "Parm|a"
+  driver.press(:tab)
+  expect driver.accepted() == "<Parma>" and driver.field() == "Parma, Italy|"
+}
+
+test "a widget's reports and a failed request don't stop a previewed option from coming back" {
+  (start, par) = with_parma_dropped()
+  var driver = start
+  reported = each("Parma|", "|Parma", "[Parma]")
+  driver.apply(:native(parse_field(reported), each(Cause.all)))
+  driver.box.report_failure(par)
+  driver.box.load_more(0)
+  driver.answer(driver.wait(0s)[0], ["Parma"])
+  expect driver.popup() == ">Parma" and driver.field() == reported
+}
+
+test "a completion in which the caret has moved gets its option back each time, even if stale" {
+  var driver = Driver()
+  driver.answer(driver.ask("p"), ["Palermo"])
+  requests = ["a", "l", "e", "r"].map(letter => driver.ask(letter))
+  driver.press(:end)
+  for at, expected in [
+    "Paleru? (loading)",
+    ">Palermo? (loading)",
+    "Paleru? (loading)",
+    ">Palermo",
+  ] {
+    driver.answer(requests[at], [if at % 2 == 0 { "Paleru" } else { "Palermo" }])
+    expect driver.popup() == expected and driver.field() == "palermo|"
+  }
+}
+
+test "an option that only reads the same isn't the one that was previewed" {
+  (start, par) = with_parma_dropped()
+  var driver = start
+  expect driver.box.receive(par, batch_with_ids([("Paris", "Paris"), ("parma-ohio", "Parma")]))
+  expect driver.popup() == "Paris Parma"
+  driver.press(:enter)
+  expect driver.accepted() == "Parma"
+}
+
+test "nor is another group's option with the same id" {
+  var driver = Driver(Options { groups: ["A", "B"] })
+  driver.answer(driver.ask("x"), ["one"])
+  driver.insert("y")
+  requests = driver.wait()
+  driver.press(:down)
+  driver.answer(requests[0], [])
+  driver.answer(requests[1], ["one"])
+  expect driver.popup() == "B: one" and driver.field() == "one|"
+}
+
+test "an arrow forgets the dropped option" {
+  (start, par) = with_parma_dropped()
+  var driver = start
+  (key, expected) = each((Key.down, "Paris|"), (Key.up, "Palermo|"))
+  driver.press(key)
+  driver.answer(par, ["Parma"])
+  expect driver.field() == expected and driver.box.highlight is none
+}
+
+test "an edit forgets the dropped option" {
+  (start, par) = with_parma_dropped()
+  var driver = start
+  driver.apply(:backspace)
+  driver.answer(par, ["Parma"])
+  expect driver.field() == "Parm|" and driver.popup() == "Parma? (loading)"
+}
+
+type Ending = escape | close | enter | reset
+
+test "Escape, closing, accepting and a reset forget the dropped option" {
+  (start, par) = with_parma_dropped()
+  var driver = start
+  match each(Ending.all) {
+    :escape => driver.press(:escape)
+    :close => driver.box.close()
+    :enter => driver.press(:enter)
+    :reset => driver.box.reset("Parma")
+  }
+
+  // Accepting and a reset start a new query, and the others still wait for "par".
+  driver.box.open()
+  driver.answer(driver.wait(0s).first() else par, ["Parma"])
+  expect driver.popup() == "Parma"
+}
