@@ -705,6 +705,10 @@ pub spec fn ComboBox.is_listed(self, key: OptionKey) -> Bool {
     and any suggestion in @groups[key.group].suggestions { suggestion.id == key.id }
 }
 
+pub spec fn ComboBox.highlights_if_listed(self, key: OptionKey) -> Bool {
+  if @is_listed(key) { @highlight == key } else { @highlight is none }
+}
+
 // Whether the request's group lists the options for its query, or for a later one.
 pub spec fn ComboBox.has_reached(self, request: Request) -> Bool {
   request.group < @groups.size and @groups[request.group].query_number >= request.query_number

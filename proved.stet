@@ -181,6 +181,26 @@ pub fn wait_with_highlight(edit box: ComboBox<Text>, key: OptionKey, events: [Ev
   }
 }
 
+// For as long as an option is previewed, it's highlighted whenever it's listed, and no other is.
+pub fn stay_in_preview(edit box: ComboBox<Text>, key: OptionKey, events: [Event]) {
+  proved require box.is_valid()
+  require box.showing == :preview, box.highlight == key
+  claim box.highlights_if_listed(key)
+
+  for event in events {
+    invariant box.is_valid() and box.showing == :preview and box.highlights_if_listed(key)
+
+    ends_preview = match event {
+      :key(:up | :down | :escape | :enter | :tab) | :close | :accept(_) | :reset(_) => true
+      :choose(clicked) => box.find(clicked) is not none
+      :key(:left | :right | :home | :end) | :select(_, _) | :report(_, _, _) | :open => false
+      :load_more(_) | :poll(_) | :answer(_, _) | :failure(_) => false
+    }
+
+    if not ends_preview { handle(edit box, event) }
+  }
+}
+
 // Escape restores what was typed, after any number of previews, requests and answers.
 pub fn browse_then_escape(edit box: ComboBox<Text>, events: [Event]) {
   proved require box.is_valid()

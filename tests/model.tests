@@ -12,6 +12,8 @@ pub data Model {
   typed: Field = Field { text: "", anchor: 0, caret: 0 },
   showing: Showing = :typed,
   highlight: OptionKey? = none,
+  // The option that results took away during this preview.
+  dropped: OptionKey? = none,
   is_open: Bool = false,
   accepted: Accepted<Text>? = none,
   was_typing: Bool = false,
@@ -56,6 +58,7 @@ fn Model.show_typed(edit self) {
   @field = @typed
   @showing = :typed
   @highlight = none
+  @dropped = none
 }
 
 pub fn Model.apply(edit self, change: Edit, now: MonotonicTime) {
@@ -121,8 +124,9 @@ fn Model.complete_with_first(edit self) {
 
 pub fn Model.receive(edit self, sent: Sent, batch: Batch<Text>) -> Bool {
   if not @ledger.deliver(sent, batch) { return false }
-  kept = if @option(@highlight) is none { none } else { @highlight }
-  if @showing != :preview { @show_typed() }
+  followed = @highlight else @dropped
+  kept = if @option(followed) is none { none } else { followed }
+  if @showing != :preview { @show_typed() } else if kept is none { @dropped = followed }
   @highlight = kept
   if kept is none { @complete_with_first() } else { _ = @complete(kept) }
   true

@@ -369,3 +369,47 @@ test "the rules hold in long sessions that are mostly typing, waiting and answer
 test "the rules hold in a long session from any seed" (seed: u64) {
   run_long_session(seed, other_calls: 4)
 }
+
+// The sessions above seldom have one preview outlast two answers. Here the user types ahead of the
+// sources, whose pages are short, so an option often leaves and comes back, or a page is empty.
+fn run_lagging_session(seed: u64) {
+  var rng = random.new(seed)
+  group_count = 1 + rng.below(2)
+  var session = Session(Setup {
+    titles: [true, false][..group_count],
+    min_length: 1,
+    completes_inline: true,
+    delay: :instant,
+    max_delay: :instant,
+  })
+
+  for _ in 0..8 {
+    for _ in 0..4 {
+      session.run(:native(:replace(one_of(edit rng, [Word.a, :aa, :ab, :ea]), 0, 0), :typing))
+      session.run(:wait(0))
+    }
+
+    session.run(:key(one_of(edit rng, [Key.up, :down, :left])))
+    for age in reverse 0..4 * group_count {
+      page = List.filled_by(rng.below(3), _ => {
+        Found { id: rng.below(3), word: one_of(edit rng, [Word.aab, :abe]) }
+      })
+
+      session.run(:answer(u8(age), page, rng.below(2) == 0))
+      pick = u8(rng.below(5))
+      session.run(match rng.below(8) {
+        0 => random_call(edit rng)
+        1..=2 => :key(one_of(edit rng, Key.all))
+        3 => :time_out(pick)
+        4 => :load_more(pick)
+        else => :wait(0)
+      })
+    }
+  }
+
+  session.finish()
+}
+
+test "the rules hold in sessions where the answers lag behind the user" {
+  run_lagging_session(u64(each(0..100)))
+}
