@@ -2,7 +2,6 @@
 
 ## Open questions about the spec
 - "When to ask for more" could mean when to send a query, or when to fetch its next page. The package does both.
-- The spec doesn't say what happens when late results drop the highlighted option. A preview stays in the field with nothing highlighted, since the user may be about to edit it, and Enter then accepts it as plain text. A completion is withdrawn, and the new list may supply another. If still later results bring the previewed option back, it isn't highlighted again, so Enter gives its text without its value. The alternative is to remember it until the user's next action.
 - Late results may give the previewed option other text. The field keeps the old text and the row shows the new, which is what Enter accepts. The alternative is to rewrite the preview, which rule 5 forbids.
 - The spec doesn't say what makes two options the same one. Here it's the same group and the same id, since two sources may use one id for different things. So the highlight doesn't follow an option from one group to another.
 - Some on-screen keyboards report a deletion as typing. From "par[is]" to "pari" could then be either, and it's taken as typing "i", so it completes. The alternative is that typing on through a completion in a widget never completes.
@@ -18,6 +17,7 @@
 6. What I accept is the option that I saw highlighted, and it stops counting once I change the text.
 7. Sending a request, asking for more and a failed request never change the field or the highlight.
 8. The options that I see are the ones that their source sent for that query, and an arrow previews its option's own text.
+9. For as long as I'm previewing an option, it's highlighted whenever it's listed, and no other option is.
 
 ## Other rules that a user would notice
 - An older query's options stay listed, marked as stale, until newer ones arrive, even if the newer request fails. They can complete the text and be accepted.
@@ -28,6 +28,9 @@
 - The first option that begins with the typed text completes it and is highlighted. The match ignores case, but not accents. The typed letters keep their case until the option is accepted.
 - Typing on through a completion stays with the same option for as long as it matches.
 - Editing a preview or a completion makes what's left of it the typed text. Moving the caret in one doesn't, so Escape still undoes it.
+- If results drop a completion's option, the completion is withdrawn, and the new list may supply another. But a completion in which the caret has moved is a preview.
+- If results drop a previewed option, its text stays in the field with nothing highlighted. Enter or Tab then accepts that as free text, and the arrows start from the typed text's place. Any later results that list it, on any page and even if stale, highlight it again without touching the field.
+- A preview ends, and its option is forgotten, on an edit, Up, Down, Escape, closing, accepting or a reset. Caret moves, a widget's echo and requests don't end it.
 - An edit that changes neither the text nor what's selected is ignored, even if it reverses the selection, as a widget's echo may.
 - A widget's edit that leaves the text as it was only moves the caret, unless the widget says that the selected text was typed, pasted or composed again.
 - Backspace, Delete, Left and Right work on whole characters, as a person sees them. If a widget puts the caret inside one, they take the part on their own side.

@@ -67,6 +67,8 @@ pub type ComboBox<T: Owned> {
   pub readonly is_open: Bool = false,
   // This is cleared when the typed text changes, so it never disagrees with it.
   pub readonly accepted: Accepted<T>? = none,
+  // The option that the preview is of. Unlike the highlight, it's kept while it isn't listed.
+  previewed: OptionKey? = none,
   // Whether the user's last action was to type at the end of the text.
   may_complete: Bool = false,
   query_number: Size = 0,
@@ -153,6 +155,15 @@ pub fn ComboBox.apply(edit self, change: Edit, now: MonotonicTime) {
       and @is_open == old @is_open
       and @highlight == old @highlight
       and if old @showing != :typed { @typed == old @typed }
+  }
+
+  // An edit ends a preview, and an echo or a move of the caret doesn't.
+  claim if (old self).is_valid() and old @previewed is some(key) {
+    if is_echo(old @field, expected) or is_caret_move(old @field, change) {
+      @is_previewing(key)
+    } else {
+      @showing != :preview
+    }
   }
 
   // What was accepted counts for exactly as long as the text stays the same.
@@ -413,7 +424,14 @@ pub fn ComboBox.receive(edit self, request: Request, take batch: Batch<T>) -> Bo
   claim @leaves_other_groups(old self, request.group)
 
   // Late results never move the highlight off an option that is still listed.
-  claim if old @highlight is some(key) and @is_listed(key) { @highlight == key }
+  claim if (old self).is_valid() and old @highlight is some(key) and @is_listed(key) {
+    @highlight == key
+  }
+
+  // Outside a preview, they only highlight another option by completing with it.
+  claim if (old self).is_valid() and @showing == :typed and @highlight is not none {
+    @highlight == old @highlight
+  }
 
   // They can change a completion, but nothing that the user did.
   claim @typed == old @typed and @is_open == old @is_open and identical(@accepted, old @accepted)
@@ -477,10 +495,16 @@ fn ComboBox.show_typed(edit self) {
   @field = @typed
   @showing = :typed
   @highlight = none
+  @previewed = none
 }
 
 // Brings the highlight and the completion into line with a list that has changed.
 fn ComboBox.follow_highlight(edit self) {
+  if @previewed is some(key) {
+    @highlight = if @find(key) is none { none } else { key }
+    return
+  }
+
   if @showing == :completion {
     @field = @typed
     @showing = :typed
@@ -516,6 +540,7 @@ fn ComboBox.move_caret(edit self, take moved: Field) {
   // Text widgets echo each selection that they're given, and may lose its direction.
   if @showing == :completion and moved.looks_like(@field) { return }
   if moved == @field { return }
+  if @showing == :completion { @previewed = @highlight }
   if @showing == :typed { @typed = moved } else { @showing = :preview }
   @field = moved
   @may_complete = false
@@ -539,6 +564,7 @@ fn ComboBox.move_highlight(edit self, is_down: Bool) {
   @highlight = OptionKey { group, id: suggestion.id }
   @field = Field.with_caret_at_end(suggestion.text)
   @showing = :preview
+  @previewed = @highlight
   if index == @groups[group].suggestions.size - 1 { @groups[group].want_next_page() }
 }
 
@@ -627,11 +653,12 @@ pub spec fn ComboBox.is_valid(self) -> Bool {
     })
     and (if @accepted is some(:option(option)) { option.text == @typed.text })
     and (if @accepted is some(:free_text(text)) { text == @typed.text })
+    and (if @showing != :preview { @previewed is none })
     and match @showing {
       :typed => @field == @typed
       :completion =>
         @may_complete and @highlight is some(key) and @selects_only_added_text() and @ends_like(key)
-      :preview => not @may_complete
+      :preview => not @may_complete and @previewed is some(key) and @highlights_if_listed(key)
     }
 }
 
@@ -704,6 +731,8 @@ pub spec fn ComboBox.is_listed(self, key: OptionKey) -> Bool {
   key.group < @groups.size
     and any suggestion in @groups[key.group].suggestions { suggestion.id == key.id }
 }
+
+pub spec fn ComboBox.is_previewing(self, key: OptionKey) -> Bool { @previewed == key }
 
 pub spec fn ComboBox.highlights_if_listed(self, key: OptionKey) -> Bool {
   if @is_listed(key) { @highlight == key } else { @highlight is none }

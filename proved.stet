@@ -188,7 +188,7 @@ pub fn stay_in_preview(edit box: ComboBox<Text>, key: OptionKey, events: [Event]
   claim box.highlights_if_listed(key)
 
   for event in events {
-    invariant box.is_valid() and box.showing == :preview and box.highlights_if_listed(key)
+    invariant box.is_valid() and box.is_previewing(key)
 
     ends_preview = match event {
       :key(:up | :down | :escape | :enter | :tab) | :close | :accept(_) | :reset(_) => true
