@@ -1,4 +1,4 @@
-import ../combobox { Batch, Options, Request }
+import ../combobox { Batch, Key, Options, Request }
 import ./driver { Driver, batch }
 
 fn page(texts: [Str], next_page: Str) -> Batch<Text> { Batch { ..batch(texts), next_page } }
@@ -81,4 +81,58 @@ test "a row at the end of a group names that group, so a click on it asks the ri
   clicked = each(1, 2)
   driver.box.load_more(clicked)
   expect driver.wait(0s).map(request => request.group) == [clicked]
+}
+
+// Returns a box whose only row is `more`.
+fn with_empty_first_page() -> Driver {
+  var driver = Driver()
+  expect driver.box.receive(driver.ask("p"), page([], "2"))
+  expect driver.popup() == "(more)" and driver.box.next_poll_in(driver.now) is none
+  driver
+}
+
+test "each arrow asks for one more page, until a group has options" {
+  var driver = with_empty_first_page()
+  driver.press(:down)
+  second = driver.wait(0s)
+  expect second.size == 1 and second[0].query == "p" and second[0].page == "2"
+  driver.press(:down)
+  expect driver.wait(0s).is_empty()
+  expect driver.box.receive(second[0], page([], "3"))
+  expect driver.box.next_poll_in(driver.now) is none
+
+  driver.press(:up)
+  third = driver.wait(0s)
+  expect third.size == 1 and third[0].page == "3"
+  driver.answer(third[0], ["Paris"])
+  expect driver.field() == "p|" and driver.popup() == "Paris"
+  driver.press(:down)
+  driver.press(:enter)
+  expect driver.accepted() == "<Paris>"
+}
+
+test "the highlight doesn't wait for an empty group's page, and an arrow doesn't retry it" {
+  var driver = Driver(Options { groups: ["", ""] })
+  driver.insert("p")
+  firsts = driver.wait()
+  driver.answer(firsts[0], ["Paris", "Parma"])
+  expect driver.box.receive(firsts[1], page([], "2")) and driver.field() == "p[aris]"
+  driver.press(:down)
+  expect driver.field() == "Parma|"
+  seconds = driver.wait(0s)
+  expect seconds.size == 1 and seconds[0].group == 1 and seconds[0].page == "2"
+
+  driver.box.report_failure(seconds[0])
+  driver.press(:up)
+  expect driver.field() == "Paris|" and driver.wait().is_empty()
+}
+
+test "an arrow that opens the popup asks for an empty group's next page, and `open` doesn't" {
+  var driver = with_empty_first_page()
+  driver.press(:escape)
+  driver.box.open()
+  expect driver.box.next_poll_in(driver.now) is none
+  driver.press(:escape)
+  driver.press(each(Key.down, Key.up))
+  expect driver.box.is_open and driver.wait(0s).map(request => request.page) == ["2"]
 }
