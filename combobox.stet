@@ -113,6 +113,17 @@ pub type ComboBox<T: Owned> {
     }
   }
 
+  // No page is fetched unasked. Other calls only want a new query, or a retry as the popup opens.
+  claim every pub method except [press, load_more] {
+    if (old self).is_valid() and @query_number == old @query_number {
+      every index, group in old @groups {
+        if @groups[index].status == :wanted and group.status != :wanted {
+          group.status == :failed and @is_open and not old @is_open
+        }
+      }
+    }
+  }
+
   // A group only starts to wait for a request with a new number.
   claim every pub method {
     if (old self).is_valid() {
@@ -230,6 +241,22 @@ pub fn ComboBox.press(edit self, key: Key) -> Outcome {
   // The arrows show the highlighted option's own text, or else what was typed.
   claim if key is :up | :down and (old self).is_valid() {
     if @highlight is some(shown) { @previews(shown) } else { @field == @typed }
+  }
+
+  // They reach the pages of a group that has no option for them to land on.
+  claim if key is :up | :down and @is_open {
+    every index, group in old @groups {
+      if group.offers_more() and group.suggestions.is_empty() { @groups[index].status == :wanted }
+    }
+  }
+
+  // No key asks a group that's loading or has no more, and a failure is only retried on opening.
+  claim if result != :accepted {
+    every index, group in old @groups {
+      @groups[index].status == group.status
+        or (key is :up | :down and group.offers_more())
+        or (group.status == :failed and @is_open and not old @is_open)
+    }
   }
 
   claim if key is :left | :right | :home | :end {
@@ -350,6 +377,7 @@ pub fn ComboBox.poll(edit self, now: MonotonicTime) -> List<Request> {
   }
 
   // When the time is up, each group that wants something is asked, and isn't asked again.
+  claim asks_no_group_twice(result)
   claim every request in result {
     @is_open
       and @could_have_sent(request)
@@ -743,6 +771,16 @@ pub spec fn ComboBox.has_reached(self, request: Request) -> Bool {
   request.group < @groups.size and @groups[request.group].query_number >= request.query_number
 }
 
+pub spec fn ComboBox.wants_nothing_of(self, group: Size) -> Bool {
+  group < @groups.size and @groups[group].status != :wanted
+}
+
+pub spec fn asks_no_group_twice(requests: [Request]) -> Bool {
+  every i, a in requests {
+    every j, b in requests { i == j or a.group != b.group }
+  }
+}
+
 // Whether the request's group has stopped waiting since it sent this, or has sent another.
 pub spec fn ComboBox.is_past(self, request: Request) -> Bool {
   request.group < @groups.size
@@ -804,8 +842,7 @@ spec fn ComboBox.is_true_row(self, row: Row<T>) -> Bool {
         }
     }
     :loading(at) => at < @groups.size and @groups[at].status is :wanted | :waiting
-    :more(at) =>
-      at < @groups.size and @groups[at].status == :answered and @groups[at].next_page is not none
+    :more(at) => at < @groups.size and @groups[at].offers_more()
     :failed(at) => at < @groups.size and @groups[at].status == :failed
   }
 }

@@ -115,6 +115,9 @@ internal spec fn Group.is_valid(self) -> Bool {
   has_distinct_ids(@suggestions) and if @page_count == 0 { @suggestions.size == 0 }
 }
 
+// Whether the group ends in a `more` row.
+internal spec fn Group.offers_more(self) -> Bool { @status == :answered and @next_page is not none }
+
 internal spec fn Group.differs_only_in_requests(self, earlier: Group<T>) -> Bool {
   identical(self, Group { ..earlier, status: @status, request_count: @request_count })
 }

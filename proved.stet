@@ -1,8 +1,8 @@
 // Rules about several calls, each as a function that makes them. This file is only here for its
 // proofs, and the package's users can't import it.
 import ./combobox {
-  Accepted, Batch, ComboBox, Edit, Field, Key, OptionKey, Options, Request, Suggestion, is_deletion,
-  is_echo,
+  Accepted, Batch, ComboBox, Edit, Field, Key, OptionKey, Options, Request, Suggestion,
+  asks_no_group_twice, is_deletion, is_echo,
 }
 import ./group { is_among }
 
@@ -199,6 +199,24 @@ pub fn stay_in_preview(edit box: ComboBox<Text>, key: OptionKey, events: [Event]
 
     if not ends_preview { handle(edit box, event) }
   }
+}
+
+// While the user waits after a key, no group is asked twice, however many empty pages it has.
+pub fn press_then_wait(edit box: ComboBox<Text>, key: Key, events: [Event]) -> List<Request> {
+  proved require box.is_valid()
+  claim asks_no_group_twice(result)
+
+  _ = box.press(key)
+  var sent = List<Request>()
+  for event in events {
+    invariant box.is_valid() and asks_no_group_twice(sent)
+    invariant every request in sent { box.wants_nothing_of(request.group) }
+
+    if event is :poll(now) { sent += box.poll(now) }
+    if event is :answer(_, _) | :failure(_) { handle(edit box, event) }
+  }
+
+  sent
 }
 
 // Escape restores what was typed, after any number of previews, requests and answers.

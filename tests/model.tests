@@ -172,6 +172,10 @@ fn Model.press_arrow(edit self, key: Key) -> Outcome {
   @was_typing = false
   var ring: List<OptionKey?> = [none]
   for option in @ledger.listed() { ring.push(option.key) }
+  for group in @ledger.groups() {
+    if not ring.any(listed => listed?.group == group) { @ledger.want(group, ["more"]) }
+  }
+
   var at = ring.find(@highlight) else panic("the highlighted option wasn't listed")
   waits_for_page = key == :down
     and at == ring.size - 1
