@@ -5,7 +5,6 @@
 - Late results may give the previewed option other text. The field keeps the old text and the row shows the new, which is what Enter accepts. The alternative is to rewrite the preview, which rule 5 forbids.
 - The spec doesn't say what makes two options the same one. Here it's the same group and the same id, since two sources may use one id for different things. So the highlight doesn't follow an option from one group to another.
 - Some on-screen keyboards report a deletion as typing. From "par[is]" to "pari" could then be either, and it's taken as typing "i", so it completes. The alternative is that typing on through a completion in a widget never completes.
-- A group whose first page is empty but has a next one shows only its `more` row. The arrows can't reach that, so it takes `load_more`. The alternative is to fetch pages unasked until one has options.
 - A box can't tell another box's request from its own, and may list that answer as current, or panic. The alternative is for the caller to give each box an id.
 
 ## Rules that must always hold
@@ -18,6 +17,7 @@
 7. Sending a request, asking for more and a failed request never change the field or the highlight.
 8. The options that I see are the ones that their source sent for that query, and an arrow previews its option's own text.
 9. For as long as I'm previewing an option, it's highlighted whenever it's listed, and no other option is.
+10. An arrow asks for at most one page of each group, and an empty page never asks for another by itself.
 
 ## Other rules that a user would notice
 - An older query's options stay listed, marked as stale, until newer ones arrive, even if the newer request fails. They can complete the text and be accepted.
@@ -35,6 +35,7 @@
 - A widget's edit that leaves the text as it was only moves the caret, unless the widget says that the selected text was typed, pasted or composed again.
 - Backspace, Delete, Left and Right work on whole characters, as a person sees them. If a widget puts the caret inside one, they take the part on their own side.
 - The arrows go from the last option to the typed text, and then to the first. Reaching a group's last option fetches its next page, and Down waits for that page at the bottom of the popup.
+- Each Up or Down, even one that opens the popup, wants the next page of every group that has a `more` row and no options. That's due at once, and the highlight doesn't wait for it.
 - Escape also closes the popup. Losing the focus does the same as Escape.
 - With nothing highlighted, Enter accepts the field's text, even if it's empty, unless a value is accepted already. Tab does so only for a preview.
 - An id that's repeated within a group is listed once, where it first came. Options with different ids are all listed, even if they read the same.

@@ -244,11 +244,7 @@ pub fn ComboBox.press(edit self, key: Key) -> Outcome {
   }
 
   // They reach the pages of a group that has no option for them to land on.
-  claim if key is :up | :down and @is_open {
-    every index, group in old @groups {
-      if group.offers_more() and group.suggestions.is_empty() { @groups[index].status == :wanted }
-    }
-  }
+  claim if key is :up | :down and @is_open { @has_paged_empty_groups(old self) }
 
   // No key asks a group that's loading or has no more, and a failure is only retried on opening.
   claim if result != :accepted {
@@ -279,6 +275,7 @@ pub fn ComboBox.press(edit self, key: Key) -> Outcome {
     :up | :down => {
       @open()
       if not @is_open { return :ignored }
+      @page_empty_groups()
       @move_highlight(is_down: key == :down)
     }
     :enter | :tab => {
@@ -596,6 +593,15 @@ fn ComboBox.move_highlight(edit self, is_down: Bool) {
   if index == @groups[group].suggestions.size - 1 { @groups[group].want_next_page() }
 }
 
+// A group with no options has no last one for the highlight to reach, so any arrow pages it.
+fn ComboBox.page_empty_groups(edit self) {
+  claim @has_paged_empty_groups(old self)
+
+  for edit group in @groups {
+    if group.suggestions.is_empty() { group.want_next_page() }
+  }
+}
+
 // Down stops at the last option if there's another page, or holding the key would skip that page.
 fn ComboBox.place_to_wait_at(self) -> (Size, Size)? {
   (group, index) = try navigation.place_of(@groups, @highlight)
@@ -810,6 +816,13 @@ spec fn ComboBox.keeps_or_forgets_options(self, earlier: ComboBox<T>) -> Bool {
 spec fn ComboBox.moved_on_from(self, earlier: ComboBox<T>) -> Bool {
   @groups.size == earlier.groups.size
     and every index, group in earlier.groups { @groups[index].query_number >= group.query_number }
+}
+
+// Each group that had a `more` row and no options now wants its next page.
+spec fn ComboBox.has_paged_empty_groups(self, earlier: ComboBox<T>) -> Bool {
+  @groups.size == earlier.groups.size and every index, group in earlier.groups {
+    if group.offers_more() and group.suggestions.is_empty() { @groups[index].status == :wanted }
+  }
 }
 
 spec fn ComboBox.leaves_other_groups(self, earlier: ComboBox<T>, changed: Size) -> Bool {
