@@ -57,6 +57,7 @@ After each event, draw `field` and `rows()`, and set your timer by `next_poll_in
 
 - Offsets count UTF-8 bytes, so convert a browser's UTF-16 ones. They can't be inside a code point, but a widget may put one between a letter and its accent.
 - A widget may report back the text that you've just given it. But drop a report that comes after the box has moved on to other text, since it can't be told from an edit.
+- Some on-screen keyboards report a deletion as typing. The box sees through that, unless the deletion leaves just one character of the selection. From "par[is]", with "is" selected, to "pari" looks the same as typing "i", so it's completed again.
 - An option is known by its group and its `id`, so keep ids the same from one query to the next.
 - Each request takes one batch. To show cached results before fresh ones, make them two groups. To page, put your cursor or offset in the batch's `next_page`.
 - Give a request back only to the box that made it. Another box may take it for its own, or panic. So to start over while requests are out, call `reset`, and don't replace the box.
