@@ -50,7 +50,7 @@ After each event, draw `field` and `rows()`, and set your timer by `next_poll_in
 | The text and selection to show | `field` |
 | What the user typed | `typed`. `showing` says whether the field holds that, a completion or a preview |
 | The popup | `is_open`, and `rows()`: headings, options, and a `loading`, `more` or `failed` row at the end of a group |
-| The highlighted option | `highlight`, which `find(key)` looks up |
+| The highlighted option | `highlight`, which `find(key)` looks up. If results drop a previewed option, it's none until they list it again |
 | The final value | `accepted`, which is none, `:option(suggestion)` or `:free_text(text)` |
 
 `ComboBox<T>.new(Options { … })` sets the titles of the `groups` (one, untitled), the `min_length` of a query (1), the `delay` after an edit (150 ms), the `max_delay` while typing goes on (600 ms), and `completes_inline` (true).
@@ -73,6 +73,7 @@ These hold for any order of events. The proofs are checked for sample types of v
 
 **The highlight and the field**
 - Late results never move the highlight off an option that is still listed, and the highlight is never on one that isn't.
+- For as long as an option is previewed, it's highlighted whenever it's listed, however often results drop it, and no other option is. Caret moves, a widget's echoes, requests and results don't end a preview. An edit, Escape, closing, accepting and a reset do, and results then only give an option the highlight by completing with it.
 - `poll`, `load_more` and `report_failure` never change the field, the highlight, the options or the accepted value.
 - After Up or Down, the field shows the highlighted option's text, or the typed text if none is highlighted.
 - Escape restores the typed text and its selection, after any previews, requests and answers. That includes a widget's reports that only move the caret in a preview or a completion. No key changes the typed text, unless it accepts a value.
@@ -89,12 +90,16 @@ These hold for any order of events. The proofs are checked for sample types of v
 - `poll` asks only for the typed text, and only while the popup is open. When `next_poll_in` is zero, it asks every group that has something to ask for.
 - Each request that `poll` returns is awaited. Only an awaited request's failure changes anything, and once it has failed, it's never awaited again. An older query's failure changes nothing.
 - Whenever the popup opens, each group that had failed wants another try.
+- If the popup is open after Up or Down, each group that had a `more` row and no options wants its next page. Unless it accepts a value, no key asks again for what's loading, or retries a failure without opening the popup.
+- An answer never makes the box want another page, even if it's empty. So while the user waits after a key, no group is asked twice.
 
 ## What's only tested
 - Which option completes the text, and that it begins with what was typed. The same goes for a completion being offered at all.
 - Where the arrows and the caret go, how much one Backspace or Delete removes, and when the popup opens.
+- That moving the caret in a completion makes it a preview.
 - The order of the rows, that none is drawn twice, the headings, and that a `loading` or `more` row is there when it should be.
-- When requests are due, that one stays awaited until it ends or the text changes, when the next page is wanted, and which cursor it's asked for with.
+- When requests are due, even an empty group's next page, and that one stays awaited until it ends or the text changes.
+- Which arrow wants the next page of a group that has options, that `load_more` wants it, and which cursor a page is asked for with.
 
 Besides examples, random sessions make every call that changes a box, and compare it with a plain model after each step. They vary all of the `Options`, and use accents, flags, renamed options, repeated ids, and answers that are late, repeated or lost. The package hasn't been tried with a real text widget or input method.
 
