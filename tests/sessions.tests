@@ -413,3 +413,5 @@ fn run_lagging_session(seed: u64) {
 test "the rules hold in sessions where the answers lag behind the user" {
   run_lagging_session(u64(each(0..100)))
 }
+
+test "the rules hold in a lagging session from any seed" (seed: u64) { run_lagging_session(seed) }
