@@ -355,7 +355,7 @@ pub fn ComboBox.load_more(edit self, group: Size) {
   @groups[group].want_next_page()
 }
 
-// Closes the popup and restores what was typed. Call it when the field loses the focus.
+// Closes the popup and restores what was typed.
 pub fn ComboBox.close(edit self) {
   claim @field == old @typed and @typed == old @typed and not @is_open
 
@@ -363,6 +363,13 @@ pub fn ComboBox.close(edit self) {
   @may_complete = false
   @is_open = false
   @burst = none
+}
+
+// Call this when the focus leaves the field. It accepts a previewed option that's highlighted, and
+// otherwise restores what was typed and closes the popup.
+pub fn ComboBox.leave(edit self) {
+  if @previewed is some(key) and @choose(key) { return }
+  @close()
 }
 
 // Returns the requests that are due, each of them once. Answer each with `receive` or

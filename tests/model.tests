@@ -243,6 +243,11 @@ pub fn Model.close(edit self) {
   @ledger.edit_times.clear()
 }
 
+pub fn Model.leave(edit self) {
+  if @showing == :preview and @choose(@highlight) { return }
+  @close()
+}
+
 pub fn Model.due_in(self, now: MonotonicTime) -> Duration? {
   if @is_open { @ledger.due_in(now) } else { none }
 }

@@ -66,6 +66,7 @@ type Step =
   | load_more(u8)
   | open
   | close
+  | leave
   | accept(Word, Id?)
   | reset(Word)
 
@@ -145,6 +146,10 @@ fn Session.run(edit self, step: Step) {
     :close => {
       @driver.box.close()
       @model.close()
+    }
+    :leave => {
+      @driver.box.leave()
+      @model.leave()
     }
     :accept(word, id) => {
       value: Accepted<Text> = if id is some(saved) {
@@ -325,6 +330,7 @@ fn random_call(edit rng: random.Rng) -> Step {
     :click_any(first, rng.below(Word.all.size)),
     :open,
     :close,
+    :leave,
     :accept(word, if first % 2 == 0 { none } else { 1 }),
     :reset(word),
     :reset(:empty),
