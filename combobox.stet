@@ -12,6 +12,7 @@ import ./completion
 import ./field as fields
 import ./group as groups { Group, is_among, without_repeats }
 import ./navigation
+import ./verdict
 
 pub type Field = fields.Field
 pub type Edit = fields.Edit
@@ -20,6 +21,7 @@ pub type Suggestion<T: Owned> = groups.Suggestion<T>
 pub type Batch<T: Owned> = groups.Batch<T>
 pub type Request = groups.Request
 pub type OptionKey = groups.OptionKey
+pub type Rejection = verdict.Rejection
 
 pub data Options {
   // A title for each source of suggestions, in the popup's order. An empty one gets no heading.
@@ -32,6 +34,8 @@ pub data Options {
   max_delay: Duration = 600ms,
   // Whether typed text is completed in the field from a suggestion that begins with it.
   completes_inline: Bool = true,
+  // Whether the user can only accept an option. Text of their own is checked against the results.
+  is_strict: Bool = false,
 }
 
 pub type Key = up | down | enter | tab | escape | left | right | home | end
@@ -67,6 +71,10 @@ pub type ComboBox<T: Owned> {
   pub readonly is_open: Bool = false,
   // This is cleared when the typed text changes, so it never disagrees with it.
   pub readonly accepted: Accepted<T>? = none,
+  // Whether a strict box is waiting for results, to accept or reject the typed text.
+  pub readonly is_checking: Bool = false,
+  // Why a strict box rejected the typed text.
+  pub readonly rejection: Rejection? = none,
   // The option that the preview is of. Unlike the highlight, it's kept while it isn't listed.
   previewed: OptionKey? = none,
   // Whether the user's last action was to type at the end of the text.
@@ -195,9 +203,11 @@ pub fn ComboBox.apply(edit self, change: Edit, now: MonotonicTime) {
     return
   }
 
+  @is_checking = false
   is_long_enough = @is_long_enough(edited.text)
   if edited.text != @typed.text {
     @accepted = none
+    @rejection = none
     @start_query(keeps_rows: is_long_enough)
     @burst = if is_long_enough { Burst { first: @burst?.first else now, last: now } } else { none }
   }
@@ -273,6 +283,7 @@ pub fn ComboBox.press(edit self, key: Key) -> Outcome {
 
   match key {
     :up | :down => {
+      @is_checking = false
       @open()
       if not @is_open { return :ignored }
       @page_empty_groups()
@@ -280,6 +291,7 @@ pub fn ComboBox.press(edit self, key: Key) -> Outcome {
     }
     :enter | :tab => {
       if @highlight is some(highlighted) and @choose(highlighted) { return :accepted }
+      if @options.is_strict { return @insist_on_option(is_enter: key == :enter) }
 
       // A second Enter mustn't turn the option that the first accepted into plain text.
       if @showing == :typed and (key == :tab or @accepted is not none) {
@@ -291,7 +303,7 @@ pub fn ComboBox.press(edit self, key: Key) -> Outcome {
       return :accepted
     }
     :escape => {
-      if not @is_open { return :ignored }
+      if not @is_open and not @is_checking { return :ignored }
       @close()
     }
     :left => @move_caret(@field.moved(:left))
@@ -322,7 +334,7 @@ pub fn ComboBox.accept(edit self, take value: Accepted<T>) {
   @accepted = value
 }
 
-// Replaces the text, closes the popup, and forgets the options and what was accepted.
+// Replaces the text, closes the popup, and forgets the options and what was accepted or rejected.
 pub fn ComboBox.reset(edit self, text: Str = "") {
   claim @typed.text == text and @field == @typed and @accepted is none and not @is_open
   claim every group in @groups {
@@ -331,6 +343,7 @@ pub fn ComboBox.reset(edit self, text: Str = "") {
 
   @typed = Field.with_caret_at_end(text)
   @accepted = none
+  @rejection = none
   @close()
   @start_query(keeps_rows: false)
 }
@@ -355,21 +368,22 @@ pub fn ComboBox.load_more(edit self, group: Size) {
   @groups[group].want_next_page()
 }
 
-// Closes the popup and restores what was typed.
+// Closes the popup, restores what was typed, and cancels any check.
 pub fn ComboBox.close(edit self) {
   claim @field == old @typed and @typed == old @typed and not @is_open
 
   @show_typed()
   @may_complete = false
   @is_open = false
+  @is_checking = false
   @burst = none
 }
 
 // Call this when the focus leaves the field. It accepts a previewed option that's highlighted, and
-// otherwise restores what was typed and closes the popup.
+// otherwise restores what was typed and closes the popup. A strict box then acts as on Tab.
 pub fn ComboBox.leave(edit self) {
   if @previewed is some(key) and @choose(key) { return }
-  @close()
+  if @options.is_strict { _ = @insist_on_option(is_enter: false) } else { @close() }
 }
 
 // Returns the requests that are due, each of them once. Answer each with `receive` or
@@ -415,14 +429,16 @@ pub fn ComboBox.poll(edit self, now: MonotonicTime) -> List<Request> {
 // Returns how long to wait before calling `poll`, or none if there's nothing to ask for. Any other
 // call may change the answer.
 pub fn ComboBox.next_poll_in(self, now: MonotonicTime) -> Duration? {
-  if not @is_open or not @groups.any(group => group.status == :wanted) { return none }
+  if not @is_open and not @is_checking { return none }
+  if not @groups.any(group => group.status == :wanted) { return none }
   burst = @burst else return 0s
   due = min(burst.last + @options.delay, burst.first + @options.max_delay)
   max(due - now, 0s)
 }
 
 // Takes the answer to one of this box's requests, however late it is. Returns false, and changes
-// nothing, if the group has something newer or this request was answered already.
+// nothing, if the group has something newer or this request was answered already. It may end a
+// check, so look at `accepted` and `rejection` afterward.
 pub fn ComboBox.receive(edit self, request: Request, take batch: Batch<T>) -> Bool {
   require @could_have_sent(request)
 
@@ -481,6 +497,7 @@ pub fn ComboBox.receive(edit self, request: Request, take batch: Batch<T>) -> Bo
   group.store(request, batch)
   if request.query_number == @query_number { group.status = :answered }
   @follow_highlight()
+  @advance_check()
   true
 }
 
@@ -492,7 +509,9 @@ pub fn ComboBox.report_failure(edit self, request: Request) {
   claim if request.query_number < @query_number { identical(self, old self) }
   claim if not (old self).is_awaited(request) { identical(self, old self) }
 
-  if @is_awaited(request) { @groups[request.group].status = :failed }
+  if not @is_awaited(request) { return }
+  @groups[request.group].status = :failed
+  @advance_check()
 }
 
 // Whether this is the request that its group is waiting for. The caller may cancel any other.
@@ -521,6 +540,48 @@ pub fn ComboBox.find(self, key: OptionKey) -> read Suggestion<T>? {
 
   group = try @groups.get(key.group)
   group.suggestions[try group.find(key.id)]
+}
+
+// What a strict box does on Enter, Tab or leaving, when the user hasn't picked an option.
+fn ComboBox.insist_on_option(edit self, is_enter: Bool) -> Outcome {
+  // The previewed option was dropped, and the user can't see the typed text that would be checked.
+  if @showing == :preview {
+    @close()
+    return :handled
+  }
+
+  if @accepted is not none or @typed.text.is_empty() {
+    @close()
+    return :ignored
+  }
+
+  if is_enter { @open() } else { @close() }
+  if @is_long_enough(@typed.text) { @start_check() } else { @reject(:too_short) }
+  if @accepted is not none { :accepted } else if is_enter { :handled } else { :ignored }
+}
+
+fn ComboBox.start_check(edit self) {
+  @is_checking = true
+  @rejection = none
+  @may_complete = false
+  @burst = none
+  for edit group in @groups { group.retry() }
+  @advance_check()
+}
+
+// Ends the check, if there is one and the groups have answered enough to decide it.
+fn ComboBox.advance_check(edit self) {
+  if not @is_checking { return }
+  match verdict.decide(@typed.text, @groups) {
+    :wait => {}
+    :accept(key) => _ = @choose(key)
+    :reject(reason) => @reject(reason)
+  }
+}
+
+fn ComboBox.reject(edit self, reason: Rejection) {
+  @is_checking = false
+  @rejection = reason
 }
 
 fn ComboBox.show_typed(edit self) {

@@ -8,6 +8,13 @@ pub fn Driver.new(options: Options = Options {}) -> Driver {
   Driver { box: ComboBox<Text>.new(options), now: Clock.monotonic() }
 }
 
+// A strict box, into which some text has just been pasted.
+pub fn Driver.strict(pasted: Str, options: Options = Options {}) -> Driver {
+  var driver = Driver(Options { ..options, is_strict: true })
+  driver.apply(:paste(pasted))
+  driver
+}
+
 pub fn Driver.apply(edit self, change: Edit) { @box.apply(change, @now) }
 pub fn Driver.insert(edit self, text: Str) { @apply(:insert(text)) }
 pub fn Driver.press(edit self, key: Key) { _ = @box.press(key) }
@@ -62,4 +69,14 @@ pub fn Driver.accepted(self) -> Text? {
     :option(suggestion) => suggestion.value
     :free_text(text) => text
   }
+}
+
+// Names the waiting check, the rejection and the accepted value, of which a box should have at most
+// one.
+pub fn Driver.status(self) -> Text {
+  var parts = List<Text>()
+  if @box.is_checking { parts.push("waiting") }
+  if @box.rejection is some(reason) { parts.push(reason.name) }
+  if @accepted() is some(value) { parts.push("accepted {value}") }
+  if parts.is_empty() { "undecided" } else { parts.join(", ") }
 }

@@ -2,7 +2,7 @@
 // with the box, and takes nothing from it but the requests that it made.
 import unicode
 import ../combobox {
-  Accepted, Batch, Edit, Field, Key, OptionKey, Options, Outcome, Showing, Suggestion,
+  Accepted, Batch, Edit, Field, Key, OptionKey, Options, Outcome, Rejection, Showing, Suggestion,
 }
 import ./ledger { Ledger, Sent }
 
@@ -17,6 +17,8 @@ pub data Model {
   is_open: Bool = false,
   accepted: Accepted<Text>? = none,
   was_typing: Bool = false,
+  is_checking: Bool = false,
+  rejection: Rejection? = none,
 }
 
 pub fn Model.new(options: Options) -> Model { Model { ledger: Ledger(options) } }
@@ -82,10 +84,12 @@ pub fn Model.apply(edit self, change: Edit, now: MonotonicTime) {
 
   is_new_text = edited.text != @typed.text
   @typed = edited
+  @is_checking = false
   if @is_long_enough() { @open() } else { @is_open = false }
   @was_typing = change is :insert(_) | :native(_, :typing) and adds_at_end and @is_open
   if is_new_text {
     @accepted = none
+    @rejection = none
     if @is_open { @ledger.revise(now) } else { @ledger.forget() }
   }
 
@@ -129,7 +133,13 @@ pub fn Model.receive(edit self, sent: Sent, batch: Batch<Text>) -> Bool {
   if @showing != :preview { @show_typed() } else if kept is none { @dropped = followed }
   @highlight = kept
   if kept is none { @complete_with_first() } else { _ = @complete(kept) }
+  @judge()
   true
+}
+
+pub fn Model.time_out(edit self, sent: Sent) {
+  @ledger.time_out(sent)
+  @judge()
 }
 
 pub fn Model.press(edit self, key: Key) -> Outcome {
@@ -139,9 +149,9 @@ pub fn Model.press(edit self, key: Key) -> Outcome {
     :up | :down => return @press_arrow(key)
     :enter | :tab => return @press_to_accept(key)
     :escape => {
-      was_open = @is_open
+      had_effect = @is_open or @is_checking
       @close()
-      return if was_open { :handled } else { :ignored }
+      return if had_effect { :handled } else { :ignored }
     }
     :left => if has_selection { head.size } else { without_last(head).size }
     :right => @field.text.size - if has_selection { tail.size } else { without_first(tail).size }
@@ -167,6 +177,7 @@ fn Model.move_caret(edit self, moved: Field) {
 }
 
 fn Model.press_arrow(edit self, key: Key) -> Outcome {
+  @is_checking = false
   @open()
   if not @is_open { return :ignored }
   @was_typing = false
@@ -200,6 +211,7 @@ fn Model.press_arrow(edit self, key: Key) -> Outcome {
 
 fn Model.press_to_accept(edit self, key: Key) -> Outcome {
   if @choose(@highlight) { return :accepted }
+  if @ledger.options.is_strict { return @press_strictly(key) }
   if @showing == :preview or (key == :enter and @accepted is none) {
     @accept(:free_text(@field.text))
     return :accepted
@@ -207,6 +219,54 @@ fn Model.press_to_accept(edit self, key: Key) -> Outcome {
 
   @close()
   :ignored
+}
+
+fn Model.press_strictly(edit self, key: Key) -> Outcome {
+  if @showing == :preview { return @press(:escape) }
+  if @accepted is not none or @typed.text == "" {
+    @close()
+    return :ignored
+  }
+
+  if @is_long_enough() {
+    if key == :enter { @open() } else { @close() }
+    @ledger.reopen()
+    @ledger.edit_times.clear()
+    @was_typing = false
+    @rejection = none
+    @is_checking = true
+    @judge()
+    if @accepted is not none { return :accepted }
+  } else {
+    @rejection = :too_short
+  }
+
+  if key == :enter { :handled } else { :ignored }
+}
+
+// Goes through the groups for a check that's waiting.
+fn Model.judge(edit self) {
+  if not @is_checking { return }
+  typed = plain(characters(@typed.text))
+  matches = @ledger.listed().filter(option => plain(characters(option.suggestion.text)) == typed)
+  for group in @ledger.groups() {
+    if @ledger.footer(group) == "loading" { return }
+    if @ledger.has_failed(group) { return @end_check(:lookup_failed) }
+    match matches.filter(option => option.key.group == group) {
+      [] => continue
+      [only] => _ = @choose(only.key)
+      else => @end_check(:ambiguous)
+    }
+
+    return
+  }
+
+  @end_check(:no_match)
+}
+
+fn Model.end_check(edit self, rejection: Rejection) {
+  @is_checking = false
+  @rejection = rejection
 }
 
 pub fn Model.choose(edit self, key: OptionKey?) -> Bool {
@@ -226,6 +286,7 @@ pub fn Model.accept(edit self, value: Accepted<Text>) {
 pub fn Model.reset(edit self, text: Str) {
   @typed = caret_between(text, "")
   @accepted = none
+  @rejection = none
   @close()
   @ledger.forget()
 }
@@ -239,17 +300,20 @@ pub fn Model.open(edit self) {
 pub fn Model.close(edit self) {
   @show_typed()
   @is_open = false
+  @is_checking = false
   @was_typing = false
   @ledger.edit_times.clear()
 }
 
 pub fn Model.leave(edit self) {
-  if @showing == :preview and @choose(@highlight) { return }
+  was_preview = @showing == :preview
+  if was_preview and @choose(@highlight) { return }
   @close()
+  if @ledger.options.is_strict and not was_preview { _ = @press(:tab) }
 }
 
 pub fn Model.due_in(self, now: MonotonicTime) -> Duration? {
-  if @is_open { @ledger.due_in(now) } else { none }
+  if @is_open or @is_checking { @ledger.due_in(now) } else { none }
 }
 
 pub fn Model.rows(self) -> List<Text> {

@@ -86,6 +86,7 @@ data Setup {
   delay: Delay,
   max_delay: Delay,
   completes_inline: Bool,
+  is_strict: Bool,
 }
 
 data Session { driver: Driver, model: Model }
@@ -101,6 +102,7 @@ fn Session.new(setup: Setup) -> Session {
     delay: setup.delay.time,
     max_delay: setup.max_delay.time,
     completes_inline: setup.completes_inline,
+    is_strict: setup.is_strict,
   }
 
   Session { driver: Driver(options), model: Model(options) }
@@ -126,7 +128,7 @@ fn Session.run(edit self, step: Step) {
     }
     :time_out(pick) => if picked(@model.ledger.sent, pick) is some(sent) {
       @driver.box.report_failure(sent.request)
-      @model.ledger.time_out(sent)
+      @model.time_out(sent)
     }
     :click(pick) => if picked(@model.ledger.listed(), pick) is some(option) {
       expect @driver.box.choose(option.key) and @model.choose(option.key)
@@ -242,6 +244,9 @@ fn Session.deliver(edit self, sent: Sent, found: [Found], has_more: Bool) {
 
   if has_more { answer.next_page = "after {number}" }
   expect @driver.box.receive(sent.request, answer) == @model.receive(sent, answer)
+
+  // A check's acceptance is the one exception to the rules below.
+  if before.is_checking and @driver.box.accepted is not none { return }
   if @model.option(before.highlight) is some(option) {
     expect @driver.box.highlight == before.highlight
     if option.text == was_highlighted?.text { expect @driver.box.field == before.field }
@@ -266,6 +271,7 @@ fn Session.check(self) {
   expect box.field == @model.field and box.typed == @model.typed and box.showing == @model.showing
   expect box.highlight == @model.highlight and box.is_open == @model.is_open
   expect box.accepted == @model.accepted
+  expect box.is_checking == @model.is_checking and box.rejection == @model.rejection
   expect @drawn_rows() == @model.rows()
   expect box.next_poll_in(@driver.now) == @model.due_in(@driver.now)
   for sent in @model.ledger.sent.last_items(6) {
@@ -339,7 +345,7 @@ fn random_call(edit rng: random.Rng) -> Step {
 
 // Generated lists are short, and seldom get as far as a second page or a highlight that has to
 // move.
-fn run_long_session(seed: u64, other_calls: Size) {
+fn run_long_session(seed: u64, other_calls: Size, is_strict: Bool) {
   var rng = random.new(seed)
   var session = Session(Setup {
     titles: [true, false, true][..1 + rng.below(3)],
@@ -347,6 +353,7 @@ fn run_long_session(seed: u64, other_calls: Size) {
     completes_inline: rng.below(6) > 0,
     delay: one_of(edit rng, [Delay.instant, :short, :short, :long]),
     max_delay: one_of(edit rng, [Delay.instant, :short, :long, :long]),
+    is_strict,
   })
 
   for _ in 0..400 {
@@ -369,16 +376,20 @@ fn run_long_session(seed: u64, other_calls: Size) {
 }
 
 test "the rules hold in long sessions that are mostly typing, waiting and answers" {
-  run_long_session(u64(each(0..60)), other_calls: each(0, 8))
+  run_long_session(u64(each(0..60)), other_calls: each(0, 8), is_strict: false)
 }
 
-test "the rules hold in a long session from any seed" (seed: u64) {
-  run_long_session(seed, other_calls: 4)
+test "the rules hold in a strict box's long sessions" {
+  run_long_session(u64(each(0..30)), other_calls: each(0, 8), is_strict: true)
+}
+
+test "the rules hold in a long session from any seed" (seed: u64, is_strict: Bool) {
+  run_long_session(seed, other_calls: 4, is_strict: is_strict)
 }
 
 // The sessions above seldom have one preview outlast two answers. Here the user types ahead of the
 // sources, whose pages are short, so an option often leaves and comes back, or a page is empty.
-fn run_lagging_session(seed: u64) {
+fn run_lagging_session(seed: u64, is_strict: Bool) {
   var rng = random.new(seed)
   group_count = 1 + rng.below(2)
   var session = Session(Setup {
@@ -387,6 +398,7 @@ fn run_lagging_session(seed: u64) {
     completes_inline: true,
     delay: :instant,
     max_delay: :instant,
+    is_strict,
   })
 
   for _ in 0..8 {
@@ -417,7 +429,9 @@ fn run_lagging_session(seed: u64) {
 }
 
 test "the rules hold in sessions where the answers lag behind the user" {
-  run_lagging_session(u64(each(0..100)))
+  run_lagging_session(u64(each(0..100)), is_strict: each(false, true))
 }
 
-test "the rules hold in a lagging session from any seed" (seed: u64) { run_lagging_session(seed) }
+test "the rules hold in a lagging session from any seed" (seed: u64, is_strict: Bool) {
+  run_lagging_session(seed, is_strict)
+}
