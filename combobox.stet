@@ -12,7 +12,7 @@ import ./completion
 import ./field as fields
 import ./group as groups { Group, is_among, without_repeats }
 import ./navigation
-import ./verdict
+import ./verdict { is_match, is_verdict }
 
 pub type Field = fields.Field
 pub type Edit = fields.Edit
@@ -105,8 +105,8 @@ pub type ComboBox<T: Owned> {
     if (old self).is_valid() { @keeps_or_forgets_options(old self) }
   }
 
-  // Only an edit or a choice changes the typed text or the accepted value.
-  claim every pub method except [apply, press, choose, accept, reset] {
+  // Only an edit, a choice or a check changes the typed text or the accepted value.
+  claim every pub method except [apply, press, leave, choose, accept, reset, receive] {
     if (old self).is_valid() {
       @typed.text == old @typed.text and identical(@accepted, old @accepted)
     }
@@ -122,7 +122,7 @@ pub type ComboBox<T: Owned> {
   }
 
   // No page is fetched unasked. Other calls only want a new query, or a retry as the popup opens.
-  claim every pub method except [press, load_more] {
+  claim every pub method except [press, leave, load_more] {
     if (old self).is_valid() and @query_number == old @query_number {
       every index, group in old @groups {
         if @groups[index].status == :wanted and group.status != :wanted {
@@ -144,8 +144,26 @@ pub type ComboBox<T: Owned> {
     if (old self).is_valid() and not old @may_complete { @is_done_completing() }
   }
 
+  // A strict box stays strict, and only the program can give it free text.
+  claim every pub method { @is_strict() == (old self).is_strict() }
+  claim every pub method except [accept] {
+    if (old self).is_valid() and @is_strict() and @accepted is some(:free_text(_)) {
+      identical(@accepted, old @accepted)
+    }
+  }
+
+  // Only a key or leaving starts a check.
+  claim every pub method except [press, leave] {
+    if @is_checking { old @is_checking }
+  }
+
+  // The calls that can end a rejection each say when they do.
+  claim every pub method except [apply, press, leave, choose, accept, reset] {
+    if not old @is_checking { @rejection == old @rejection }
+  }
+
 pub fn ComboBox.new(take options: Options = Options {}) -> ComboBox<T> {
-  claim result.is_valid()
+  claim result.is_valid() and result.is_strict() == old options.is_strict
 
   ComboBox {
     groups: options.groups.map(title => Group<T> { title }),
@@ -189,6 +207,14 @@ pub fn ComboBox.apply(edit self, change: Edit, now: MonotonicTime) {
   claim if @typed.text == old @typed.text { identical(@accepted, old @accepted) }
   claim if (old self).is_valid() and @typed.text != old @typed.text { @accepted is none }
 
+  // So does a rejection. An edit cancels a check, and an echo or a move of the caret doesn't.
+  claim if (old self).is_valid() {
+    @rejection == if @typed.text == old @typed.text { old @rejection } else { none }
+  }
+
+  claim @is_checking
+    == (old @is_checking and (is_echo(old @field, expected) or is_caret_move(old @field, change)))
+
   // Deleting text never triggers completion, whatever the edit calls itself.
   claim if not is_echo(old @field, expected) and is_deletion(old @field, change) {
     @field == expected and @is_done_completing()
@@ -231,6 +257,7 @@ pub fn ComboBox.select(edit self, anchor: Int, caret: Int) -> Bool {
   claim if old @showing != :typed { @typed == old @typed }
   claim result == ((old @field.text).is_boundary(anchor) and (old @field.text).is_boundary(caret))
   claim @field.text == old @field.text and @highlight == old @highlight
+  claim @is_checking == old @is_checking
   claim if result {
     @field.start() == min(anchor, caret) and @field.end() == max(anchor, caret)
   } else {
@@ -242,6 +269,9 @@ pub fn ComboBox.select(edit self, anchor: Int, caret: Int) -> Bool {
 }
 
 pub fn ComboBox.press(edit self, key: Key) -> Outcome {
+  spec is_strict_key = key is :enter | :tab and (old self).is_strict()
+  spec may_check = is_strict_key and (old self).has_text_to_check()
+
   // A preview doesn't touch what was typed, and Escape restores it.
   claim if key is :up | :down | :escape { @typed == old @typed }
   claim if result != :accepted and old @showing != :typed { @typed == old @typed }
@@ -256,17 +286,19 @@ pub fn ComboBox.press(edit self, key: Key) -> Outcome {
   // They reach the pages of a group that has no option for them to land on.
   claim if key is :up | :down and @is_open { @has_paged_empty_groups(old self) }
 
-  // No key asks a group that's loading or has no more, and a failure is only retried on opening.
+  // No key asks a group that's loading or has no more. Only opening or a check retries a failure.
   claim if result != :accepted {
     every index, group in old @groups {
       @groups[index].status == group.status
         or (key is :up | :down and group.offers_more())
-        or (group.status == :failed and @is_open and not old @is_open)
+        or (group.status == :failed and (may_check or (@is_open and not old @is_open)))
     }
   }
 
   claim if key is :left | :right | :home | :end {
-    @field.text == old @field.text and @highlight == old @highlight
+    @field.text == old @field.text
+      and @highlight == old @highlight
+      and @is_checking == old @is_checking
   }
 
   // The option that's accepted is the one that was highlighted.
@@ -274,12 +306,21 @@ pub fn ComboBox.press(edit self, key: Key) -> Outcome {
     result == :accepted and @has_accepted((old self).find(shown))
   }
 
-  // With none highlighted it's the field's text, and no other key accepts or replaces a value.
-  claim if result == :accepted and old @highlight is none {
+  // With none highlighted it's the field's text, unless the box is strict.
+  claim if result == :accepted and old @highlight is none and not @is_strict() {
     @accepted is some(:free_text(text)) and text == old @field.text
   }
 
+  // No other key accepts or replaces a value.
   claim if result == :accepted { key is :enter | :tab } else { identical(@accepted, old @accepted) }
+
+  claim if (old self).is_valid() and is_strict_key and old @highlight is none {
+    @has_insisted(old self)
+  }
+
+  claim if not is_strict_key and result != :accepted { @rejection == old @rejection }
+  claim if key is :up | :down | :escape { not @is_checking }
+  claim if key == :escape and old @is_checking { result == :handled }
 
   match key {
     :up | :down => {
@@ -319,6 +360,7 @@ pub fn ComboBox.press(edit self, key: Key) -> Outcome {
 // results have dropped it since the row was drawn.
 pub fn ComboBox.choose(edit self, key: OptionKey) -> Bool {
   claim result == (old self).is_listed(key)
+  claim if result { @is_valid() and @has_started_over(old self) }
   claim if result { @has_accepted((old self).find(key)) } else { identical(self, old self) }
 
   (group, index) = navigation.place_of(@groups, key) else return false
@@ -329,6 +371,7 @@ pub fn ComboBox.choose(edit self, key: OptionKey) -> Bool {
 // Fills in a value as though the user had accepted it, such as one that a form was saved with.
 pub fn ComboBox.accept(edit self, take value: Accepted<T>) {
   claim identical(@accepted, some(old value)) and @field == @typed and not @is_open
+  claim not @is_checking and @rejection is none
 
   @reset(value.text())
   @accepted = value
@@ -337,6 +380,7 @@ pub fn ComboBox.accept(edit self, take value: Accepted<T>) {
 // Replaces the text, closes the popup, and forgets the options and what was accepted or rejected.
 pub fn ComboBox.reset(edit self, text: Str = "") {
   claim @typed.text == text and @field == @typed and @accepted is none and not @is_open
+  claim not @is_checking and @rejection is none
   claim every group in @groups {
     group.suggestions.is_empty() and group.query_number > old @query_number
   }
@@ -351,10 +395,11 @@ pub fn ComboBox.reset(edit self, text: Str = "") {
 // Opens the popup, if the text is long enough. Whatever is missing or failed is then due at once.
 pub fn ComboBox.open(edit self) {
   claim @field == old @field and @typed == old @typed and @highlight == old @highlight
+  claim @is_checking == old @is_checking
 
   if @is_open or not @is_long_enough(@typed.text) { return }
   @is_open = true
-  for edit group in @groups { group.retry() }
+  @retry_failed()
 }
 
 // Wants a group's next page, or another try at what failed. Call it when its `more` or `failed` row
@@ -370,7 +415,7 @@ pub fn ComboBox.load_more(edit self, group: Size) {
 
 // Closes the popup, restores what was typed, and cancels any check.
 pub fn ComboBox.close(edit self) {
-  claim @field == old @typed and @typed == old @typed and not @is_open
+  claim @field == old @typed and @typed == old @typed and not @is_open and not @is_checking
 
   @show_typed()
   @may_complete = false
@@ -382,6 +427,17 @@ pub fn ComboBox.close(edit self) {
 // Call this when the focus leaves the field. It accepts a previewed option that's highlighted, and
 // otherwise restores what was typed and closes the popup. A strict box then acts as on Tab.
 pub fn ComboBox.leave(edit self) {
+  claim @field == @typed and not @is_open
+  claim if (old self).is_valid() {
+    if old @showing == :preview and old @highlight is some(shown) {
+      @has_accepted((old self).find(shown))
+    } else if @is_strict() {
+      @has_insisted(old self)
+    } else {
+      @keeps_text_and_value(old self) and identical(@groups, old @groups)
+    }
+  }
+
   if @previewed is some(key) and @choose(key) { return }
   if @options.is_strict { _ = @insist_on_option(is_enter: false) } else { @close() }
 }
@@ -397,7 +453,7 @@ pub fn ComboBox.poll(edit self, now: MonotonicTime) -> List<Request> {
   // When the time is up, each group that wants something is asked, and isn't asked again.
   claim asks_no_group_twice(result)
   claim every request in result {
-    @is_open
+    (@is_open or @is_checking)
       and @could_have_sent(request)
       and old @groups[request.group].status == :wanted
       and @groups[request.group].status == :waiting
@@ -452,24 +508,31 @@ pub fn ComboBox.receive(edit self, request: Request, take batch: Batch<T>) -> Bo
     result
   }
 
-  claim if result { @groups[request.group].query_number == request.query_number }
+  claim if result and not @passed_check(old self) {
+    @groups[request.group].query_number == request.query_number
+  }
+
   claim if not result { identical(self, old self) }
 
   // A first page is then all that the group lists. A later one is added to its own query's.
-  claim if result and (old self).is_valid() and request.page_index == 0 {
+  claim if result
+      and not @passed_check(old self)
+      and (old self).is_valid()
+      and request.page_index == 0 {
     identical(@groups[request.group].suggestions, without_repeats(old batch.suggestions))
   }
 
   claim if result and request.page_index > 0 {
     request.query_number == before.query_number
       and request.page_index == before.page_count
-      and identical(
-        @groups[request.group].suggestions,
-        without_repeats(before.suggestions + old batch.suggestions),
-      )
+      and (@passed_check(old self)
+        or identical(
+          @groups[request.group].suggestions,
+          without_repeats(before.suggestions + old batch.suggestions),
+        ))
   }
 
-  claim @leaves_other_groups(old self, request.group)
+  claim @passed_check(old self) or @leaves_other_groups(old self, request.group)
 
   // Late results never move the highlight off an option that is still listed.
   claim if (old self).is_valid() and old @highlight is some(key) and @is_listed(key) {
@@ -482,14 +545,32 @@ pub fn ComboBox.receive(edit self, request: Request, take batch: Batch<T>) -> Bo
   }
 
   // They can change a completion, but nothing that the user did.
-  claim @typed == old @typed and @is_open == old @is_open and identical(@accepted, old @accepted)
+  claim if not @passed_check(old self) {
+    @keeps_text_and_value(old self) and @is_open == old @is_open
+  }
+
   claim if (old self).is_valid() and old @showing == :preview {
     @field == old @field and @showing == :preview
   }
 
   // Once completion has stopped, as it does after a deletion, they can't touch the field at all.
-  claim if (old self).is_valid() and (old self).is_done_completing() {
+  claim if (old self).is_valid()
+      and (old self).is_done_completing()
+      and not @passed_check(old self) {
     @field == old @field and @showing == old @showing
+  }
+
+  // A check only accepts a match that was sent for the current query, in this batch or before.
+  claim if (old self).is_valid() and @passed_check(old self) {
+    not @is_open
+      and @accepted is some(:option(option))
+      and is_match(old @typed.text, option.text)
+      and ((old self).lists_as_current(option)
+        or ((old self).is_current(request) and is_among(option, old batch.suggestions)))
+  }
+
+  claim if (old self).is_valid() and old @is_checking and not @passed_check(old self) {
+    @shows_verdict()
   }
 
   edit group = @groups[request.group]
@@ -497,6 +578,7 @@ pub fn ComboBox.receive(edit self, request: Request, take batch: Batch<T>) -> Bo
   group.store(request, batch)
   if request.query_number == @query_number { group.status = :answered }
   @follow_highlight()
+  prove if (old self).is_valid() { @is_consistent() }
   @advance_check()
   true
 }
@@ -504,9 +586,20 @@ pub fn ComboBox.receive(edit self, request: Request, take batch: Batch<T>) -> Bo
 // Records that one of this box's requests failed or timed out. The group keeps its older options.
 pub fn ComboBox.report_failure(edit self, request: Request) {
   require @could_have_sent(request)
-  claim @differs_only_in_requests(old self) and @leaves_other_groups(old self, request.group)
-  claim if (old self).is_awaited(request) { @groups[request.group].status == :failed }
-  claim if request.query_number < @query_number { identical(self, old self) }
+
+  // A failure may end a check, but never makes it accept.
+  claim if (old self).is_valid() {
+    @differs_only_in_requests(ComboBox {
+      ..old self,
+      is_checking: @is_checking,
+      rejection: @rejection,
+    })
+      and @leaves_other_groups(old self, request.group)
+      and (if old @is_checking { @shows_verdict() })
+      and if (old self).is_awaited(request) { @groups[request.group].status == :failed }
+  }
+
+  claim if request.query_number < old @query_number { identical(self, old self) }
   claim if not (old self).is_awaited(request) { identical(self, old self) }
 
   if not @is_awaited(request) { return }
@@ -544,6 +637,10 @@ pub fn ComboBox.find(self, key: OptionKey) -> read Suggestion<T>? {
 
 // What a strict box does on Enter, Tab or leaving, when the user hasn't picked an option.
 fn ComboBox.insist_on_option(edit self, is_enter: Bool) -> Outcome {
+  claim if (old self).is_valid() and @is_strict() and (not is_enter or old @highlight is none) {
+    @is_valid() and @has_insisted(old self)
+  }
+
   // The previewed option was dropped, and the user can't see the typed text that would be checked.
   if @showing == :preview {
     @close()
@@ -561,16 +658,28 @@ fn ComboBox.insist_on_option(edit self, is_enter: Bool) -> Outcome {
 }
 
 fn ComboBox.start_check(edit self) {
+  claim if (old self).is_valid()
+      and @is_strict()
+      and (old self).has_text_to_judge()
+      and old @highlight is none {
+    @is_valid()
+  }
+
   @is_checking = true
   @rejection = none
   @may_complete = false
   @burst = none
-  for edit group in @groups { group.retry() }
+  @retry_failed()
   @advance_check()
 }
 
 // Ends the check, if there is one and the groups have answered enough to decide it.
 fn ComboBox.advance_check(edit self) {
+  claim if (old self).is_consistent() { @is_valid() }
+  claim if (old self).is_consistent() and @passed_check(old self) { @has_started_over(old self) }
+  claim @passed_check(old self)
+    or identical(self, ComboBox { ..old self, is_checking: @is_checking, rejection: @rejection })
+
   if not @is_checking { return }
   match verdict.decide(@typed.text, @groups) {
     :wait => {}
@@ -582,6 +691,12 @@ fn ComboBox.advance_check(edit self) {
 fn ComboBox.reject(edit self, reason: Rejection) {
   @is_checking = false
   @rejection = reason
+}
+
+fn ComboBox.retry_failed(edit self) {
+  claim @has_only_retried(old self) and @differs_only_in_requests(old self)
+
+  for edit group in @groups { group.retry() }
 }
 
 fn ComboBox.show_typed(edit self) {
@@ -748,7 +863,24 @@ pub fn ComboBox.rows(self) -> List<Row<T>> {
 
 // This holds of a new box, and every public method keeps it.
 pub spec fn ComboBox.is_valid(self) -> Bool {
+  @is_consistent() and if @is_checking { is_verdict(:wait, @typed.text, @groups) }
+}
+
+// This much also holds while a check has yet to look at what has just changed.
+spec fn ComboBox.is_consistent(self) -> Bool {
   (every group in @groups { group.query_number <= @query_number and group.is_valid() })
+    and (every group in @groups {
+      if group.status == :answered { group.query_number == @query_number }
+    })
+    and (if @is_checking {
+      @is_strict()
+        and @rejection is none
+        and @accepted is none
+        and @showing == :typed
+        and @highlight is none
+        and not @may_complete
+    })
+    and (if @rejection is not none { @is_strict() and @accepted is none })
     and (if @highlight is some(key) { @is_listed(key) })
     and (if not @is_open {
       @showing == :typed and @highlight is none and not @may_complete
@@ -797,7 +929,7 @@ pub spec fn is_echo(before: Field, after: Field) -> Bool {
 }
 
 // A widget reports the text that it had already, and hasn't entered any of it over the selection.
-spec fn is_caret_move(before: Field, change: Edit) -> Bool {
+pub spec fn is_caret_move(before: Field, change: Edit) -> Bool {
   change is :native(after, cause)
     and after.text == before.text
     and (cause is :deleting | :other
@@ -827,6 +959,74 @@ spec fn is_cut_short(before: Field, text: Str) -> Bool {
 
 spec fn ComboBox.has_accepted(self, expected: Suggestion<T>?) -> Bool {
   @accepted is some(:option(option)) and identical(some(option), expected)
+}
+
+pub spec fn ComboBox.is_strict(self) -> Bool { @options.is_strict }
+
+// Like a click, a check's acceptance replaces the text, closes the popup and forgets the options.
+spec fn ComboBox.passed_check(self, earlier: ComboBox<T>) -> Bool {
+  earlier.is_checking and @accepted is not none
+}
+
+spec fn ComboBox.keeps_text_and_value(self, earlier: ComboBox<T>) -> Bool {
+  @typed == earlier.typed and identical(@accepted, earlier.accepted)
+}
+
+spec fn ComboBox.has_text_to_judge(self) -> Bool {
+  @showing != :preview and @accepted is none and @typed.text != ""
+}
+
+spec fn ComboBox.has_text_to_check(self) -> Bool {
+  @has_text_to_judge() and unicode.grapheme_count(@typed.text) >= @options.min_length
+}
+
+// The typed text was checked, or else rejected as too short, unless there was none to judge.
+spec fn ComboBox.has_insisted(self, earlier: ComboBox<T>) -> Bool {
+  if not earlier.has_text_to_check() {
+    @keeps_text_and_value(earlier)
+      and identical(@groups, earlier.groups)
+      and not @is_checking
+      and @rejection == if earlier.has_text_to_judge() { :too_short } else { earlier.rejection }
+  } else if @accepted is some(:option(option)) {
+    is_match(earlier.typed.text, option.text)
+      and earlier.lists_as_current(option)
+      and @has_started_over(earlier)
+  } else {
+    @keeps_text_and_value(earlier)
+      and @shows_verdict()
+      and @is_done_completing()
+      and @has_only_retried(earlier)
+      and @burst is none
+  }
+}
+
+// The box is waiting, or has rejected the text for a reason that its groups bear out.
+spec fn ComboBox.shows_verdict(self) -> Bool {
+  if @rejection is some(reason) {
+    is_verdict(:reject(reason), @typed.text, @groups)
+  } else {
+    @is_checking
+  }
+}
+
+// What had failed is wanted again, and no other request or page is newly wanted.
+spec fn ComboBox.has_only_retried(self, earlier: ComboBox<T>) -> Bool {
+  @groups.size == earlier.groups.size and every index, group in earlier.groups {
+    identical(
+      @groups[index],
+      if group.status == :failed { Group { ..group, status: :wanted } } else { group },
+    )
+  }
+}
+
+spec fn ComboBox.is_current(self, request: Request) -> Bool {
+  request.query_number == @query_number
+}
+
+spec fn ComboBox.lists_as_current(self, option: Suggestion<T>) -> Bool {
+  any group in @groups {
+    group.query_number == @query_number and is_among(option, group.suggestions)
+  }
 }
 
 pub spec fn ComboBox.is_listed(self, key: OptionKey) -> Bool {
@@ -884,6 +1084,19 @@ spec fn ComboBox.keeps_or_forgets_options(self, earlier: ComboBox<T>) -> Bool {
 spec fn ComboBox.moved_on_from(self, earlier: ComboBox<T>) -> Bool {
   @groups.size == earlier.groups.size
     and every index, group in earlier.groups { @groups[index].query_number >= group.query_number }
+}
+
+// The popup is closed, and there's a new query that no group has options for or has been asked.
+spec fn ComboBox.has_started_over(self, earlier: ComboBox<T>) -> Bool {
+  not @is_open
+    and @query_number > earlier.query_number
+    and @groups.size == earlier.groups.size
+    and every index, group in @groups {
+      group.status == :wanted
+        and group.query_number == @query_number
+        and group.suggestions.size == 0
+        and group.request_count == earlier.groups[index].request_count
+    }
 }
 
 // Each group that had a `more` row and no options now wants its next page.

@@ -2,7 +2,7 @@
 // proofs, and the package's users can't import it.
 import ./combobox {
   Accepted, Batch, ComboBox, Edit, Field, Key, OptionKey, Options, Request, Suggestion,
-  asks_no_group_twice, is_deletion, is_echo,
+  asks_no_group_twice, is_caret_move, is_deletion, is_echo,
 }
 import ./group { is_among }
 
@@ -17,6 +17,7 @@ pub type Event =
   | reset(Text)
   | open
   | close
+  | leave
   | load_more(Size)
   | poll(MonotonicTime)
   | answer(Request, Batch<Text>)
@@ -36,6 +37,7 @@ fn handle(edit box: ComboBox<Text>, event: Event) {
     :reset(text) => box.reset(text)
     :open => box.open()
     :close => box.close()
+    :leave => box.leave()
     :load_more(group) => if group < box.group_count() { box.load_more(group) }
     :poll(now) => _ = box.poll(now)
     :answer(request, batch) => if box.could_have_sent(request) { _ = box.receive(request, batch) }
@@ -145,7 +147,8 @@ pub fn delete_then_handle(
   }
 }
 
-// While the user then waits, the field stays exactly as the deletion left it.
+// While the user then waits, the field stays exactly as the deletion left it. But a report that
+// only moves the caret has deleted nothing, so it lets a check go on.
 pub fn delete_then_wait(
   edit box: ComboBox<Text>,
   deletion: Edit,
@@ -154,12 +157,14 @@ pub fn delete_then_wait(
 ) {
   proved require box.is_valid() and is_deletion(box.field, deletion)
   spec left = (old box.field).edited(deletion)
-  claim is_echo(old box.field, left) or box.field == left
+  spec keeps_check = old box.is_checking and is_caret_move(old box.field, deletion)
+  claim is_echo(old box.field, left) or keeps_check or box.field == left
 
   if box.field.edited(deletion).looks_like(box.field) { return }
   box.apply(deletion, now)
   for event in events {
-    invariant box.is_valid() and box.is_done_completing() and box.field == left
+    invariant box.is_valid() and box.is_done_completing()
+    invariant keeps_check or (box.field == left and not box.is_checking)
 
     if event is :load_more(_) | :poll(_) | :answer(_, _) | :failure(_) { handle(edit box, event) }
   }
@@ -191,7 +196,7 @@ pub fn stay_in_preview(edit box: ComboBox<Text>, key: OptionKey, events: [Event]
     invariant box.is_valid() and box.is_previewing(key)
 
     ends_preview = match event {
-      :key(:up | :down | :escape | :enter | :tab) | :close | :accept(_) | :reset(_) => true
+      :key(:up | :down | :escape | :enter | :tab) | :close | :leave | :accept(_) | :reset(_) => true
       :choose(clicked) => box.find(clicked) is not none
       :key(:left | :right | :home | :end) | :select(_, _) | :report(_, _, _) | :open => false
       :load_more(_) | :poll(_) | :answer(_, _) | :failure(_) => false
@@ -210,7 +215,9 @@ pub fn press_then_wait(edit box: ComboBox<Text>, key: Key, events: [Event]) -> L
   var sent = List<Request>()
   for event in events {
     invariant box.is_valid() and asks_no_group_twice(sent)
-    invariant every request in sent { box.wants_nothing_of(request.group) }
+    invariant if box.is_open or box.is_checking {
+      every request in sent { box.wants_nothing_of(request.group) }
+    }
 
     if event is :poll(now) { sent += box.poll(now) }
     if event is :answer(_, _) | :failure(_) { handle(edit box, event) }
@@ -219,13 +226,16 @@ pub fn press_then_wait(edit box: ComboBox<Text>, key: Key, events: [Event]) -> L
   sent
 }
 
-// Escape restores what was typed, after any number of previews, requests and answers.
+// Escape restores what was typed, after any number of previews, requests and answers. Only a
+// check that was already waiting can replace it, and there's none in a preview.
 pub fn browse_then_escape(edit box: ComboBox<Text>, events: [Event]) {
   proved require box.is_valid()
-  claim box.field == old box.typed
+  claim box.field == old box.typed or (old box.is_checking and box.accepted is not none)
+  claim if old box.showing == :preview { box.field == old box.typed }
 
   for event in events {
-    invariant box.is_valid() and box.typed == old box.typed
+    invariant box.is_valid() and if box.is_checking { old box.is_checking }
+    invariant box.typed == old box.typed or (old box.is_checking and box.accepted is not none)
 
     is_browsing = match event {
       :key(:up | :down | :escape) | :open | :close | :load_more(_) => true
@@ -233,11 +243,54 @@ pub fn browse_then_escape(edit box: ComboBox<Text>, events: [Event]) {
       // In the typed text itself, these would move the caret that Escape restores.
       :key(:left | :right | :home | :end) | :select(_, _) | :report(_, _, _) =>
         box.showing != :typed
-      :key(:enter | :tab) | :choose(_) | :accept(_) | :reset(_) => false
+      :key(:enter | :tab) | :leave | :choose(_) | :accept(_) | :reset(_) => false
     }
 
     if is_browsing { handle(edit box, event) }
   }
 
   _ = box.press(:escape)
+}
+
+// Whatever the user does, a strict box only holds free text if the program put it there.
+pub fn run_strict_session(options: Options, steps: [Step]) -> ComboBox<Text> {
+  require options.is_strict
+  claim result.accepted is not some(:free_text(_))
+
+  var box = ComboBox<Text>.new(options)
+  for step in steps {
+    invariant box.is_valid() and box.is_strict() and box.accepted is not some(:free_text(_))
+
+    match step {
+      :change(change, now) => box.apply(change, now)
+      :other(:accept(:free_text(_))) => {}
+      :other(event) => handle(edit box, event)
+    }
+  }
+
+  box
+}
+
+// Once a check is cancelled or has rejected, nothing is accepted until that's asked for again.
+pub fn run_without_check(edit box: ComboBox<Text>, steps: [Step]) {
+  proved require box.is_valid()
+  require not box.is_checking, box.accepted is none
+  claim box.accepted is none
+
+  for step in steps {
+    invariant box.is_valid() and not box.is_checking and box.accepted is none
+
+    match step {
+      :change(change, now) => box.apply(change, now)
+      :other(:key(:enter | :tab) | :leave | :choose(_) | :accept(_)) => {}
+      :other(event) => handle(edit box, event)
+    }
+  }
+}
+
+// A box never has two of a waiting check, a rejection and an accepted value.
+pub proof fn has_one_status(box: ComboBox<Text>) {
+  require box.is_valid()
+  claim if box.is_checking { box.rejection is none and box.accepted is none }
+  claim box.rejection is none or box.accepted is none
 }
