@@ -16,8 +16,6 @@ internal fn decide<T: Owned>(typed: Str, groups: [Group<T>]) -> Verdict {
   claim is_verdict(result, typed, groups)
 
   for index, group in groups {
-    invariant passes_over(typed, groups, index)
-
     match group.status {
       :wanted | :waiting => return :wait
       :failed => return :reject(:lookup_failed)
