@@ -39,7 +39,8 @@ After each event, draw `field` and `rows()`, and set your timer by `next_poll_in
 | The selection is moved by a pointer or a widget | `select(anchor, caret)` |
 | Up, Down, Enter, Tab, Escape, Left, Right, Home or End is pressed | `press(key)`, which returns `:handled`, `:accepted`, or `:ignored` if the key is yours to use |
 | A row is clicked | `choose(row.key)` for an option, or `load_more(group)` for a `more` or `failed` row |
-| The drop-down button is clicked, or the focus leaves | `open()`, `close()` |
+| The drop-down button is clicked | `open()`, `close()` |
+| The focus leaves | `leave()`, which accepts a previewed option that's highlighted, or else restores the typed text and closes the popup |
 | The time from `next_poll_in(now)` is up | `poll(now)`, and send each request's `query` and `page` to the source for its `group` |
 | A request ends | `receive(request, batch)`, or `report_failure(request)` if it failed or timed out |
 | You want to cancel useless requests | `is_awaited(request)` |
@@ -52,51 +53,82 @@ After each event, draw `field` and `rows()`, and set your timer by `next_poll_in
 | The popup | `is_open`, and `rows()`: headings, options, and a `loading`, `more` or `failed` row at the end of a group |
 | The highlighted option | `highlight`, which `find(key)` looks up. If results drop a previewed option, it's none until they list it again |
 | The final value | `accepted`, which is none, `:option(suggestion)` or `:free_text(text)` |
+| A strict box's check | `is_checking` while it waits, and `rejection`, which is none, `:too_short`, `:lookup_failed`, `:ambiguous` or `:no_match` |
 
-`ComboBox<T>.new(Options { … })` sets the titles of the `groups` (one, untitled), the `min_length` of a query (1), the `delay` after an edit (150 ms), the `max_delay` while typing goes on (600 ms), and `completes_inline` (true).
+`ComboBox<T>.new(Options { … })` sets the titles of the `groups` (one, untitled), the `min_length` of a query (1), the `delay` after an edit (150 ms), the `max_delay` while typing goes on (600 ms), `completes_inline` (true), and `is_strict` (false).
 
 - Offsets count UTF-8 bytes, so convert a browser's UTF-16 ones. They can't be inside a code point, but a widget may put one between a letter and its accent.
 - A widget may report back the text that you've just given it. But drop a report that comes after the box has moved on to other text, since it can't be told from an edit.
 - Some on-screen keyboards report a deletion as typing. The box sees through that, unless the deletion leaves just one character of the selection. From "par[is]", with "is" selected, to "pari" looks the same as typing "i", so it's completed again.
+- A press in the popup isn't leaving. A browser takes the focus before it reports the click, so keep the focus in the field, or don't call `leave` then. It could accept another option, and `choose` would find the clicked one gone.
 - An option is known by its group and its `id`, so keep ids the same from one query to the next.
 - Each request takes one batch. To show cached results before fresh ones, make them two groups. To page, put your cursor or offset in the batch's `next_page`.
 - Give a request back only to the box that made it. Another box may take it for its own, or panic. So to start over while requests are out, call `reset`, and don't replace the box.
 - Each call takes time in proportion to the text and the options listed. The exception is a typed character with thousands of accents, which is read again for each option.
 
+## A strict box
+With `is_strict: true`, the user can only accept a real option, though your program can still `accept` any value. With nothing highlighted, Enter or Tab starts a *check* of the typed text, and so does `leave()` outside a preview. The check asks at once for whatever is unsent or has failed, and goes by the first group that:
+
+| The group | The check |
+|-|-|
+| is loading, on any page | waits |
+| has failed | rejects the text as `:lookup_failed` |
+| lists one option whose whole text is the typed text, ignoring case | accepts that option, as if clicked |
+| lists several | rejects the text as `:ambiguous` |
+
+With no such group, the rejection is `:no_match`. Text below `min_length` is rejected as `:too_short`, and empty or accepted text is left alone. An edit, Up, Down, Escape, `close`, accepting or `reset` cancels a check. NOTES.md has the details.
+
+- **A check fetches no further page.** It misses a match, or a second one, on a page that hasn't been asked for. So have your source put exact matches first.
+- Keep polling and answering after the popup closes or the focus leaves, and read `accepted` and `rejection` after `receive` and `report_failure` too.
+- A check has no time limit of its own. Call `report_failure` when a request times out.
+
 ## What's proved
 These hold for any order of events. The proofs are checked for sample types of value, and not for yours. They assume the claims of std and unicode. proved.stet has the rules that span several calls.
 
 **Results**
-- Within a group, results for an older query never replace newer ones, and neither a newer query's first page nor the answer to an awaited request is ever refused. Any change to the typed text starts a newer query. One group's results leave the other groups alone.
+- Within a group, results for an older query never replace newer ones, and neither a newer query's first page nor the answer to an awaited request is ever refused. Any change to the typed text starts a newer query. One group's results leave the other groups alone, unless a check accepts, which forgets all the options.
 - Every option that a group lists was delivered to it for the query that it's listed for. A first page replaces the group's options, and a later one is only added in its turn to its own query's. The batches' order is kept, and each id is listed once, where it first came.
-- Results never change the typed text, a preview or the accepted value, and never open or close the popup.
+- Results never change a preview or open the popup. Only through a check's acceptance do they change the typed text or the accepted value, or close the popup.
 
 **The highlight and the field**
 - Late results never move the highlight off an option that is still listed, and the highlight is never on one that isn't.
-- For as long as an option is previewed, it's highlighted whenever it's listed, however often results drop it, and no other option is. Caret moves, a widget's echoes, requests and results don't end a preview. An edit, Escape, closing, accepting and a reset do, and results then only give an option the highlight by completing with it.
+- For as long as an option is previewed, it's highlighted whenever it's listed, however often results drop it, and no other option is. Caret moves, a widget's echoes, requests and results don't end a preview. An edit, Escape, closing, leaving, accepting and a reset do, and results then only give an option the highlight by completing with it.
 - `poll`, `load_more` and `report_failure` never change the field, the highlight, the options or the accepted value.
 - After Up or Down, the field shows the highlighted option's text, or the typed text if none is highlighted.
-- Escape restores the typed text and its selection, after any previews, requests and answers. That includes a widget's reports that only move the caret in a preview or a completion. No key changes the typed text, unless it accepts a value.
+- Escape restores the typed text and its selection, after any previews, requests and answers, unless a check has accepted first. None can in a preview. That includes a widget's reports that only move the caret in a preview or a completion. No key changes the typed text, unless it accepts a value.
 - After an edit that deletes text, nothing is completed until the next edit, and results leave the field exactly as it is. That includes a widget's edit that's reported as typing, if it leaves no more text than was outside the selection, or cuts off the end of the text. It doesn't include a cut that leaves exactly one selected character, which looks the same as typing it.
 - A completion only adds to the typed text. What it adds is the end of the highlighted option's text, and exactly that is selected.
 - Typing and pasting replace exactly the selection. Backspace and Delete remove only the selection, or else text next to the caret on their own side.
 
 **Accepting**
-- Enter and Tab accept the highlighted option, and a click accepts its own option if that's still listed. With none highlighted, a key can only accept the field's text.
+- Enter and Tab accept the highlighted option, and a click accepts its own option if that's still listed. With none highlighted, a key can only accept the field's text, unless the box is strict.
+- Leaving accepts a previewed option that's highlighted. Otherwise it restores the typed text, which only a strict box then checks. It always closes the popup.
 - The accepted value's text is always the typed text. The value stays until that text changes, another value is accepted or `reset` is called.
+
+**A strict box**
+- No call but `accept` gives a strict box free text. A box that isn't strict never checks or rejects.
+- A check accepts only an option that was sent for the current query, and that passes the test for matching the typed text. That test itself is only tested.
+- Only `press` and `leave` start a check. Once one is cancelled or has rejected, nothing is accepted until Enter, Tab, `leave`, `choose` or `accept`.
+- A box never has two of these at once: a waiting check, a rejection, an accepted value.
+- A check waits only while the table above says so, and each of its rejections is the one that the table gives.
+- Starting a check makes each failed group want another try, and wants nothing else new: no further page, and nothing that's awaited.
+- An edit, Up, Down, Escape, closing, accepting and a reset cancel a check, with no rejection. Caret moves, a widget's echoes and opening don't.
+- A rejection lasts until the typed text changes, a value is accepted, the text is judged again or the box is reset.
 
 **Rows and requests**
 - An open popup has a row for every listed option and every failed group, and a closed one has no rows. An option's row has its own text and value, and says truly whether it's highlighted or stale. A `loading`, `more` or `failed` row names a group that's in that state.
-- `poll` asks only for the typed text, and only while the popup is open. When `next_poll_in` is zero, it asks every group that has something to ask for.
+- `poll` asks only for the typed text, and only while the popup is open or a check is waiting. When `next_poll_in` is zero, it asks every group that has something to ask for.
 - Each request that `poll` returns is awaited. Only an awaited request's failure changes anything, and once it has failed, it's never awaited again. An older query's failure changes nothing.
 - Whenever the popup opens, each group that had failed wants another try.
-- If the popup is open after Up or Down, each group that had a `more` row and no options wants its next page. Unless it accepts a value, no key asks again for what's loading, or retries a failure without opening the popup.
+- If the popup is open after Up or Down, each group that had a `more` row and no options wants its next page. Unless it accepts a value, no key asks again for what's loading, or retries a failure without opening the popup or starting a check.
 - An answer never makes the box want another page, even if it's empty. So while the user waits after a key, no group is asked twice.
 
 ## What's only tested
 - Which option completes the text, and that it begins with what was typed. The same goes for a completion being offered at all.
 - Where the arrows and the caret go, how much one Backspace or Delete removes, and when the popup opens.
 - That moving the caret in a completion makes it a preview.
+- Which texts match in a check, and that the option accepted is the only match of the first group that decides. The second is proved of the function that decides, but not of the box's use of it.
+- Whether Enter and Tab are handled or ignored in a strict box, and what they do to the popup.
 - The order of the rows, that none is drawn twice, the headings, and that a `loading` or `more` row is there when it should be.
 - When requests are due, even an empty group's next page, and that one stays awaited until it ends or the text changes.
 - Which arrow wants the next page of a group that has options, that `load_more` wants it, and which cursor a page is asked for with.
