@@ -1,7 +1,7 @@
 # Notes
 
 ## Open questions
-- In a strict box, Tab in a preview whose option was dropped "acts as Escape". Is it then handled, so that the focus stays in the field? It is for now, since the user would otherwise move on with neither a value nor a rejection.
+- Should a match that arrives late take the highlight from a longer option that's still listed? The ticket on names typed in full says that a match wins even if it arrives afterward, but rule 2 and SPEC.md forbid that move, and the ticket doesn't lift them. So for now it doesn't. If the field is "pen[cil]" when Pen arrives, from a newer query, another group or a later page, Enter still accepts Pencil. To let Pen win there, rule 2 needs an exception, and an answer that lands just before Enter could then change what's accepted.
 
 ## Rules that must always hold
 1. Results for an older query never replace newer ones.
@@ -17,6 +17,8 @@
 11. Nothing that I do in a strict box accepts free text.
 12. A check accepts only an option that was sent for the current query and matches my text, and never once it's cancelled or has rejected.
 13. A box never has two of these at once: a waiting check, a rejection, an accepted value.
+14. Right after I type the last letter of a listed option's name, no longer option completes my text.
+15. Preferring a match never changes what I typed or the order of the rows, and accepts nothing by itself.
 
 ## Other rules that a user would notice
 - "Ask for more" means both sending a query and fetching its next page.
@@ -28,8 +30,11 @@
 - A failed request is sent again only when the popup reopens, whatever opens it, a check starts or `load_more` is called. After that, the first try's answer is still taken, but its failure is ignored.
 - Only typing at the end of the text completes it. Pasting and composing with an input method don't. Nor does a widget's typing that could as well have been a deletion from the end, as from "pa[ris]" to "pari", unless it enters just one character.
 - "par[is]" to "pari", reported as typing, is typing, so it completes.
-- The first option that begins with the typed text completes it and is highlighted. The match ignores case, but not accents. The typed letters keep their case until the option is accepted.
-- Typing on through a completion stays with the same option for as long as it matches.
+- An option matches if its whole text is the typed text, and may complete it if it begins with it. Both ignore case, but not accents.
+- The option that completes the text is highlighted. The typed letters keep their case until it's accepted, so a match adds and selects nothing.
+- Typing completes with a match if there is one, in any group, on any page and even if stale. Of several, the highlighted one stays, or else the first in the popup wins.
+- With no match, typing on stays with the highlighted option for as long as it begins with the typed text. Otherwise the first that does completes it.
+- Results pick an option in the same way, but only if none was highlighted or they drop the one that was (rule 2).
 - Editing a preview or a completion makes what's left of it the typed text. Moving the caret in one doesn't, so Escape still undoes it.
 - If results drop a completion's option, the completion is withdrawn, and the new list may supply another. But a completion in which the caret has moved is a preview.
 - If results drop a previewed option, its text stays in the field with nothing highlighted. Unless the box is strict, Enter or Tab then accepts that as free text. The arrows start from the typed text's place. Any later results that list it, on any page and even if stale, highlight it again without touching the field.
@@ -48,13 +53,13 @@
 ### A strict box
 - A box isn't strict by default. The program can still give a strict one any value, even free text.
 - With nothing highlighted, Enter and Tab do the first of these that applies:
-  - In a preview whose option was dropped, they act as Escape, and are handled.
+  - In a preview whose option was dropped, they act as Escape, and are handled, so Tab keeps the focus in the field.
   - If a value is accepted already, or the text is empty, they only close the popup, and are ignored.
   - Text that's too short to look up is rejected as too short. Enter is handled, and Tab is ignored.
   - They start a check. Enter opens the popup and is handled, and Tab closes it and is ignored, but either says so if the check accepts at once.
 - Leaving, if it accepts no preview, treats the typed text as Tab would, unless it left a preview whose option was dropped.
 - When a check starts, whatever is unsent or has failed is due at once, even a later page that was wanted before. Nothing awaited is sent twice, and the check itself wants no further page. Completion stops until the next edit.
-- An option matches if its whole text is the typed text, compared as completion does. Stale options never count.
+- In a check, stale options never count as matches.
 - At its start, and after each answer or failure, a check goes by the first group that is loading on any page (it waits), has failed (lookup failed), lists one match (accepted, as if clicked) or lists several (ambiguous). With no such group, the text is rejected as no match.
 - An edit, Up, Down, Escape, closing, accepting or a reset cancels a check, with no verdict. That Escape is handled, even with the popup closed. Caret moves, a widget's echo, an edit that's ignored, opening and `load_more` don't cancel it. Another Enter, Tab or leaving starts it again.
 - A rejection ends the check, and leaves the field and the popup as they are. It lasts until the typed text changes, a value is accepted, another check starts or the box is reset.
