@@ -241,13 +241,11 @@ pub fn ComboBox.apply(edit self, change: Edit, now: MonotonicTime) {
   @may_complete =
     @options.completes_inline and is_long_enough and completion.is_invited(@field, change, edited)
 
-  // Typing through a completion stays with its option, even if a better one has arrived since.
-  preferred = @highlight
+  was_highlighted = @highlight
   @typed = edited
   @show_typed()
   if is_long_enough { @open() } else { @is_open = false }
-  if preferred is some(key) and @complete_with(key) { return }
-  @complete_with_first()
+  @complete_with_best(was_highlighted)
 }
 
 // Takes a selection that the user made with a pointer or in a text widget. Returns false, and
@@ -718,29 +716,29 @@ fn ComboBox.follow_highlight(edit self) {
     @showing = :typed
   }
 
+  // Not even a match takes the highlight from a listed option, which the user may be accepting.
   if @highlight is some(key) and @find(key) is not none {
-    _ = @complete_with(key)
+    @complete_with(key)
   } else {
     @highlight = none
-    @complete_with_first()
+    @complete_with_best(none)
   }
 }
 
-fn ComboBox.complete_with_first(edit self) {
-  if @may_complete and completion.first_match(@typed.text, @groups) is some(key) {
-    _ = @complete_with(key)
+fn ComboBox.complete_with_best(edit self, was_highlighted: OptionKey?) {
+  if @may_complete and completion.pick(@typed.text, @groups, was_highlighted) is some(key) {
+    @complete_with(key)
   }
 }
 
-// Returns false, and changes nothing, if this option can't complete the typed text now.
-fn ComboBox.complete_with(edit self, key: OptionKey) -> Bool {
-  if not @may_complete { return false }
-  suggestion = @find(key) else return false
-  rest = completion.remainder(@typed.text, suggestion.text) else return false
+// Changes nothing if this option can't complete the typed text now.
+fn ComboBox.complete_with(edit self, key: OptionKey) {
+  if not @may_complete { return }
+  suggestion = @find(key) else return
+  rest = completion.remainder(@typed.text, suggestion.text) else return
   @field = completion.completed(@typed.text, rest)
   @showing = :completion
   @highlight = key
-  true
 }
 
 // Moving the caret isn't typing, so it turns a completion into a preview that Escape can undo.

@@ -5,6 +5,7 @@ must only panic explicitly
 import unicode
 import ./field { Edit, Field }
 import ./group { Group, OptionKey }
+import ./navigation
 
 // Only typing at the end of the text invites a completion. The text is checked as well as the
 // cause, because some on-screen keyboards report a deletion as typing.
@@ -28,16 +29,25 @@ fn looks_cut_short(before: Field, after: Field) -> Bool {
     and unicode.grapheme_count(after.text[before.start()..]) != 1
 }
 
-internal fn first_match<T: Owned>(typed: Str, groups: [Group<T>]) -> OptionKey? {
+// Picks the option to complete the typed text with. A match beats one that only begins with that
+// text. Between equals, the highlighted one stays, or else the first wins.
+internal fn pick<T: Owned>(typed: Str, groups: [Group<T>], highlight: OptionKey?) -> OptionKey? {
+  var best: OptionKey? = none
+  if navigation.place_of(groups, highlight) is some((group, index))
+      and remainder(typed, groups[group].suggestions[index].text) is some(rest) {
+    if rest.is_empty() { return highlight }
+    best = highlight
+  }
+
   for index, group in groups {
     for suggestion in group.suggestions {
-      if remainder(typed, suggestion.text) is not none {
-        return OptionKey { group: index, id: suggestion.id }
-      }
+      rest = remainder(typed, suggestion.text) else continue
+      if rest.is_empty() { return OptionKey { group: index, id: suggestion.id } }
+      if best is none { best = OptionKey { group: index, id: suggestion.id } }
     }
   }
 
-  none
+  best
 }
 
 // Returns the rest of a suggestion that begins with the typed text. It compares whole graphemes, so

@@ -4,7 +4,7 @@ import unicode
 import ../combobox {
   Accepted, Batch, Edit, Field, Key, OptionKey, Options, Outcome, Rejection, Showing, Suggestion,
 }
-import ./ledger { Ledger, Sent }
+import ./ledger { Ledger, Listed, Sent }
 
 pub data Model {
   ledger: Ledger,
@@ -95,7 +95,7 @@ pub fn Model.apply(edit self, change: Edit, now: MonotonicTime) {
 
   followed = @highlight
   @show_typed()
-  if not @complete(followed) { @complete_with_first() }
+  @complete_with_best(followed)
 }
 
 // One character is taken to be typed, or nobody could type on through a completion.
@@ -120,8 +120,17 @@ fn Model.complete(edit self, key: OptionKey?) -> Bool {
   true
 }
 
-fn Model.complete_with_first(edit self) {
-  for option in @ledger.listed() {
+fn Model.matches(self) -> List<Listed> {
+  typed = plain(characters(@typed.text))
+  @ledger.listed().filter(option => plain(characters(option.suggestion.text)) == typed)
+}
+
+// If any options match, only they are tried.
+fn Model.complete_with_best(edit self, followed: OptionKey?) {
+  matches = @matches()
+  candidates = if matches.is_empty() { @ledger.listed() } else { matches }
+  if candidates.any(option => option.key == followed) and @complete(followed) { return }
+  for option in candidates {
     if @complete(option.key) { return }
   }
 }
@@ -132,7 +141,7 @@ pub fn Model.receive(edit self, sent: Sent, batch: Batch<Text>) -> Bool {
   kept = if @option(followed) is none { none } else { followed }
   if @showing != :preview { @show_typed() } else if kept is none { @dropped = followed }
   @highlight = kept
-  if kept is none { @complete_with_first() } else { _ = @complete(kept) }
+  if kept is none { @complete_with_best(none) } else { _ = @complete(kept) }
   @judge()
   true
 }
@@ -247,8 +256,7 @@ fn Model.press_strictly(edit self, key: Key) -> Outcome {
 // Goes through the groups for a check that's waiting.
 fn Model.judge(edit self) {
   if not @is_checking { return }
-  typed = plain(characters(@typed.text))
-  matches = @ledger.listed().filter(option => plain(characters(option.suggestion.text)) == typed)
+  matches = @matches()
   for group in @ledger.groups() {
     if @ledger.footer(group) == "loading" { return }
     if @ledger.has_failed(group) { return @end_check(:lookup_failed) }
