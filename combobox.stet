@@ -8,11 +8,11 @@ pub module
 must only panic explicitly
 
 import unicode
-import ./completion
+import ./completion { is_match, lists_match, names_match }
 import ./field as fields
 import ./group as groups { Group, is_among, without_repeats }
 import ./navigation
-import ./verdict { is_match, is_verdict }
+import ./verdict { is_verdict }
 
 pub type Field = fields.Field
 pub type Edit = fields.Edit
@@ -218,6 +218,17 @@ pub fn ComboBox.apply(edit self, change: Edit, now: MonotonicTime) {
   // Deleting text never triggers completion, whatever the edit calls itself.
   claim if not is_echo(old @field, expected) and is_deletion(old @field, change) {
     @field == expected and @is_done_completing()
+  }
+
+  // If the edit leaves a listed option's whole name, no longer option adds to it.
+  spec is_edit = not is_echo(old @field, expected) and not is_caret_move(old @field, change)
+  claim if (old self).is_valid() and is_edit and lists_match(expected.text, old @groups) {
+    @field.text == expected.text and if @may_complete { @completes_with_match() }
+  }
+
+  // Of several matches, the one that was highlighted stays.
+  claim if (old self).is_valid() and is_edit and @may_complete and old @highlight is some(key) {
+    if names_match(expected.text, old @groups, key) { @highlight == key }
   }
 
   edited = @field.edited(change)
@@ -535,6 +546,14 @@ pub fn ComboBox.receive(edit self, request: Request, take batch: Batch<T>) -> Bo
   // Late results never move the highlight off an option that is still listed.
   claim if (old self).is_valid() and old @highlight is some(key) and @is_listed(key) {
     @highlight == key
+  }
+
+  // Where that leaves them a choice, they complete with a match if there is one.
+  claim if (old self).is_valid()
+      and result
+      and @may_complete
+      and lists_match(@typed.text, @groups) {
+    (old @highlight is some(key) and @is_listed(key)) or @completes_with_match()
   }
 
   // Outside a preview, they only highlight another option by completing with it.
@@ -905,6 +924,15 @@ spec fn ComboBox.ends_like(self, key: OptionKey) -> Bool {
   key.group < @groups.size and any option in @groups[key.group].suggestions {
     option.id == key.id and option.text.ends_with(@field.text[@field.anchor..])
   }
+}
+
+// A match is highlighted, and nothing is added to the typed text or selected.
+spec fn ComboBox.completes_with_match(self) -> Bool {
+  @showing == :completion
+    and @field.text == @typed.text
+    and @field.anchor == @field.caret == @typed.text.size
+    and @highlight is some(key)
+    and names_match(@typed.text, @groups, key)
 }
 
 spec fn ComboBox.previews(self, key: OptionKey) -> Bool {

@@ -32,6 +32,18 @@ fn looks_cut_short(before: Field, after: Field) -> Bool {
 // Picks the option to complete the typed text with. A match beats one that only begins with that
 // text. Between equals, the highlighted one stays, or else the first wins.
 internal fn pick<T: Owned>(typed: Str, groups: [Group<T>], highlight: OptionKey?) -> OptionKey? {
+  claim if highlight is some(key)
+      and names_match(typed, groups, key)
+      and groups[key.group].is_valid() {
+    result == highlight
+  }
+
+  claim if lists_match(typed, groups) {
+    result is some(key)
+      and names_match(typed, groups, key)
+      and (result == highlight or names_first_match(typed, groups, key))
+  }
+
   var best: OptionKey? = none
   if navigation.place_of(groups, highlight) is some((group, index))
       and remainder(typed, groups[group].suggestions[index].text) is some(rest) {
@@ -40,7 +52,11 @@ internal fn pick<T: Owned>(typed: Str, groups: [Group<T>], highlight: OptionKey?
   }
 
   for index, group in groups {
-    for suggestion in group.suggestions {
+    invariant not lists_match(typed, groups[..index])
+
+    for at, suggestion in group.suggestions {
+      invariant every earlier in group.suggestions[..at] { not is_match(typed, earlier.text) }
+
       rest = remainder(typed, suggestion.text) else continue
       if rest.is_empty() { return OptionKey { group: index, id: suggestion.id } }
       if best is none { best = OptionKey { group: index, id: suggestion.id } }
@@ -64,6 +80,9 @@ internal fn remainder(typed: Str, suggestion: Str) -> Str? {
   offered.rest
 }
 
+// An option matches if it would complete the typed text with nothing left to add.
+internal fn is_match(typed: Str, option: Str) -> Bool { remainder(typed, option) == "" }
+
 // Case doesn't count, and nor does whether an accent is a character of its own.
 fn looks_alike(a: Str, b: Str) -> Bool {
   if a.is_ascii() and b.is_ascii() { return a.equals_no_case_ascii(b) }
@@ -74,4 +93,28 @@ fn looks_alike(a: Str, b: Str) -> Bool {
 internal fn completed(typed: Str, rest: Str) -> Field {
   text = typed + rest
   Field { anchor: typed.size, caret: text.size, text }
+}
+
+internal spec fn lists_match<T: Owned>(typed: Str, groups: [Group<T>]) -> Bool {
+  any group in groups {
+    any option in group.suggestions { is_match(typed, option.text) }
+  }
+}
+
+internal spec fn names_match<T: Owned>(typed: Str, groups: [Group<T>], key: OptionKey) -> Bool {
+  key.group < groups.size and any option in groups[key.group].suggestions {
+    option.id == key.id and is_match(typed, option.text)
+  }
+}
+
+spec fn names_first_match<T: Owned>(typed: Str, groups: [Group<T>], key: OptionKey) -> Bool {
+  key.group < groups.size
+    and not lists_match(typed, groups[..key.group])
+    and any at, option in groups[key.group].suggestions {
+      option.id == key.id
+        and is_match(typed, option.text)
+        and every earlier in groups[key.group].suggestions[..at] {
+          not is_match(typed, earlier.text)
+        }
+    }
 }

@@ -2,7 +2,7 @@
 
 must only panic explicitly
 
-import ./completion
+import ./completion { is_match }
 import ./group { Group, OptionKey }
 
 // Why a strict box didn't accept the typed text.
@@ -33,9 +33,6 @@ internal fn decide<T: Owned>(typed: Str, groups: [Group<T>]) -> Verdict {
 
   :reject(:no_match)
 }
-
-// An option matches if it would complete the typed text with nothing left to add.
-internal fn is_match(typed: Str, option: Str) -> Bool { completion.remainder(typed, option) == "" }
 
 // The verdict is that of the first group that's loading, has failed or lists a match.
 internal spec fn is_verdict<T: Owned>(verdict: Verdict, typed: Str, groups: [Group<T>]) -> Bool {
