@@ -66,6 +66,11 @@ After each event, draw `field` and `rows()`, and set your timer by `next_poll_in
 - Give a request back only to the box that made it. Another box may take it for its own, or panic. So to start over while requests are out, call `reset`, and don't replace the box.
 - Each call takes time in proportion to the text and the options listed. The exception is a typed character with thousands of accents, which is read again for each option.
 
+## Which option completes the text
+An option whose whole text is the typed text, ignoring case but not accents, is a *match*. It wins over any that only begins with that text, in any group and even if it's stale. So with Pencil and Pen listed, typing "pen" highlights Pen and adds nothing to the field. Between equals, the highlighted option stays, or else the first in the popup wins.
+
+**A late match doesn't take the highlight from an option that's still listed.** If the field already shows "pen[cil]" when Pen arrives, and Pencil is still there, Enter accepts Pencil.
+
 ## A strict box
 With `is_strict: true`, the user can only accept a real option, though your program can still `accept` any value. With nothing highlighted, Enter or Tab starts a *check* of the typed text, and so does `leave()` outside a preview. The check asks at once for whatever is unsent or has failed, and goes by the first group that:
 
@@ -98,6 +103,9 @@ These hold for any order of events. The proofs are checked for sample types of v
 - Escape restores the typed text and its selection, after any previews, requests and answers, unless a check has accepted first. None can in a preview. That includes a widget's reports that only move the caret in a preview or a completion. No key changes the typed text, unless it accepts a value.
 - After an edit that deletes text, nothing is completed until the next edit, and results leave the field exactly as it is. That includes a widget's edit that's reported as typing, if it leaves no more text than was outside the selection, or cuts off the end of the text. It doesn't include a cut that leaves exactly one selected character, which looks the same as typing it.
 - A completion only adds to the typed text. What it adds is the end of the highlighted option's text, and exactly that is selected.
+- After an edit that leaves the whole name of a listed option, nothing is added to it. If the box completes then, it's with a match, and with the highlighted one if that matches. Which texts match is only tested.
+- Results that may complete the text do so with a match if one is listed, unless the highlighted option is still listed.
+- Completing never changes the typed text, the options or their order, and accepts nothing.
 - Typing and pasting replace exactly the selection. Backspace and Delete remove only the selection, or else text next to the caret on their own side.
 
 **Accepting**
@@ -124,10 +132,11 @@ These hold for any order of events. The proofs are checked for sample types of v
 - An answer never makes the box want another page, even if it's empty. So while the user waits after a key, no group is asked twice.
 
 ## What's only tested
-- Which option completes the text, and that it begins with what was typed. The same goes for a completion being offered at all.
+- Which option completes the text if none matches, and that it begins with what was typed. The same goes for a completion being offered at all.
+- That the first of several matches wins if none of them was highlighted. That's proved of the function that picks, but not of the box's use of it.
 - Where the arrows and the caret go, how much one Backspace or Delete removes, and when the popup opens.
 - That moving the caret in a completion makes it a preview.
-- Which texts match in a check, and that the option accepted is the only match of the first group that decides. The second is proved of the function that decides, but not of the box's use of it.
+- Which texts match, and that the option that a check accepts is the only match of the first group that decides. The second is proved of the function that decides, but not of the box's use of it.
 - Whether Enter and Tab are handled or ignored in a strict box, and what they do to the popup.
 - The order of the rows, that none is drawn twice, the headings, and that a `loading` or `more` row is there when it should be.
 - When requests are due, even an empty group's next page, and that one stays awaited until it ends or the text changes.
