@@ -90,37 +90,48 @@ With no such group, the rejection is `:no_match`. Text below `min_length` is rej
 ## What's proved
 These hold for any order of events. The proofs are checked for sample types of value, and not for yours. They assume the claims of std and unicode. proved.stet has the rules that span several calls.
 
+A *preview* is an option's text that Up or Down has put in the field, or a completion in which the caret has moved. An *echo* is a widget's report of the text and selection that it was just given. A group *wants* a request that `poll` has yet to return, and then *awaits* its answer.
+
+Two limits apply throughout. The rules about a match rely on the code that compares texts, which is only tested. And the rules on what results leave alone have one exception: when an answer makes a strict box's check accept, that replaces the text, closes the popup and forgets the options, as a click does.
+
 **Results**
-- Within a group, results for an older query never replace newer ones, and neither a newer query's first page nor the answer to an awaited request is ever refused. Any change to the typed text starts a newer query. One group's results leave the other groups alone, unless a check accepts, which forgets all the options.
-- Every option that a group lists was delivered to it for the query that it's listed for. A first page replaces the group's options, and a later one is only added in its turn to its own query's. The batches' order is kept, and each id is listed once, where it first came.
-- Results never change a preview or open the popup. Only through a check's acceptance do they change the typed text or the accepted value, or close the popup.
+- Within a group, results for an older query never replace newer ones. Any change to the typed text starts a newer query.
+- A group always takes the answer that it awaits, and the first page of a newer query.
+- One group's results leave the other groups alone.
+- A group lists only options that were sent to it, and never mixes those of two queries. A first page replaces its options, and later pages are added in turn. Their order is kept, and each id is listed once, where it first came.
+- Results never change a preview, the typed text or the accepted value, and never open or close the popup.
 
 **The highlight and the field**
 - Late results never move the highlight off an option that is still listed, and the highlight is never on one that isn't.
-- For as long as an option is previewed, it's highlighted whenever it's listed, however often results drop it, and no other option is. Caret moves, a widget's echoes, requests and results don't end a preview. An edit, Escape, closing, leaving, accepting and a reset do, and results then only give an option the highlight by completing with it.
+- For as long as an option is previewed, it's highlighted whenever it's listed, however often results drop it, and no other option is.
+- An edit, Escape, closing, leaving, accepting and a reset end a preview. Caret moves, echoes, requests and results don't.
+- Outside a preview, results only give an option the highlight by completing the text with it.
 - `poll`, `load_more` and `report_failure` never change the field, the highlight, the options or the accepted value.
 - After Up or Down, the field shows the highlighted option's text, or the typed text if none is highlighted.
-- Escape restores the typed text and its selection, after any previews, requests and answers, unless a check has accepted first. None can in a preview. That includes a widget's reports that only move the caret in a preview or a completion. No key changes the typed text, unless it accepts a value.
-- After an edit that deletes text, nothing is completed until the next edit, and results leave the field exactly as it is. That includes a widget's edit that's reported as typing, if it leaves no more text than was outside the selection, or cuts off the end of the text. It doesn't include a cut that leaves exactly one selected character, which looks the same as typing it.
+- Escape restores the typed text and its selection, after any previews, requests and answers, unless a check has accepted first. It does so even if the caret has moved in a preview or a completion.
+- `press` never changes the typed text, unless it accepts a value.
+- After an edit that deletes text, nothing is completed until the next edit, and results leave the field exactly as it is.
+- That holds even if a widget calls the deletion typing, as long as it cuts off the end of the text, or shortens the text by at least the selection's size. The exception is a cut that leaves one character of the selection, as from "par[is]" to "pari".
 - A completion only adds to the typed text. What it adds is the end of the highlighted option's text, and exactly that is selected.
-- After an edit that leaves the whole name of a listed option, nothing is added to it. If the box completes then, it's with a match, and with the highlighted one if that matches. Which texts match is only tested.
-- Results that may complete the text do so with a match if one is listed, unless the highlighted option is still listed.
-- Completing never changes the typed text, the options or their order, and accepts nothing.
+- Right after you type a listed option's whole name, nothing is added to it. If the box completes the text then, it highlights a match, and stays with the highlighted one if that matches. But if a later answer drops the match, a longer option can complete the text again.
+- When results complete the text, they use a match if one is listed, unless the highlighted option is still listed.
+- Completing never changes the typed text, never adds or reorders options, and accepts nothing.
 - Typing and pasting replace exactly the selection. Backspace and Delete remove only the selection, or else text next to the caret on their own side.
 
 **Accepting**
 - Enter and Tab accept the highlighted option, and a click accepts its own option if that's still listed. With none highlighted, a key can only accept the field's text, unless the box is strict.
-- Leaving accepts a previewed option that's highlighted. Otherwise it restores the typed text, which only a strict box then checks. It always closes the popup.
+- Leaving closes the popup, and accepts a previewed option that's highlighted. Otherwise it restores the typed text.
+- A strict box then checks that text, **unless the focus left a preview whose option was dropped.** Then the text is neither accepted nor rejected, so go by `accepted`, and not by the lack of a `rejection`.
 - The accepted value's text is always the typed text. The value stays until that text changes, another value is accepted or `reset` is called.
 
 **A strict box**
 - No call but `accept` gives a strict box free text. A box that isn't strict never checks or rejects.
-- A check accepts only an option that was sent for the current query, and that passes the test for matching the typed text. That test itself is only tested.
+- A check accepts only a match that was sent for the current query. Enter or Tab on a highlighted option runs no check, so it can accept a stale option, or one of several matches.
 - Only `press` and `leave` start a check. Once one is cancelled or has rejected, nothing is accepted until Enter, Tab, `leave`, `choose` or `accept`.
 - A box never has two of these at once: a waiting check, a rejection, an accepted value.
 - A check waits only while the table above says so, and each of its rejections is the one that the table gives.
 - Starting a check makes each failed group want another try, and wants nothing else new: no further page, and nothing that's awaited.
-- An edit, Up, Down, Escape, closing, accepting and a reset cancel a check, with no rejection. Caret moves, a widget's echoes and opening don't.
+- An edit, Up, Down, Escape, closing, accepting and a reset cancel a check, with no rejection. Caret moves, echoes and opening don't.
 - A rejection lasts until the typed text changes, a value is accepted, the text is judged again or the box is reset.
 
 **Rows and requests**
@@ -128,11 +139,13 @@ These hold for any order of events. The proofs are checked for sample types of v
 - `poll` asks only for the typed text, and only while the popup is open or a check is waiting. When `next_poll_in` is zero, it asks every group that has something to ask for.
 - Each request that `poll` returns is awaited. Only an awaited request's failure changes anything, and once it has failed, it's never awaited again. An older query's failure changes nothing.
 - Whenever the popup opens, each group that had failed wants another try.
-- If the popup is open after Up or Down, each group that had a `more` row and no options wants its next page. Unless it accepts a value, no key asks again for what's loading, or retries a failure without opening the popup or starting a check.
+- If the popup is open after Up or Down, each group that had a `more` row and no options wants its next page.
+- Unless it accepts a value, a key never asks again for what's loading, and only retries a failure by opening the popup or starting a check.
 - An answer never makes the box want another page, even if it's empty. So while the user waits after a key, no group is asked twice.
 
 ## What's only tested
 - Which option completes the text if none matches, and that it begins with what was typed. The same goes for a completion being offered at all.
+- That an older query's options stay listed as you type.
 - That the first of several matches wins if none of them was highlighted. That's proved of the function that picks, but not of the box's use of it.
 - Where the arrows and the caret go, how much one Backspace or Delete removes, and when the popup opens.
 - That moving the caret in a completion makes it a preview.
