@@ -28,3 +28,32 @@ These follow README.md and NOTES.md, so they aren't bugs. I saw each one, and ea
 6. **Enter can accept other text than the field shows.** Preview "pen", and let results rename its id to Peg. The field still says "pen", and Enter accepts Peg. A source that uses row numbers as ids would do this often.
 7. **One kind of deletion still completes.** A keyboard that reports "par[is]" to "pari" as typing gets "pari[s]".
 8. **A box can take another box's answer.** With "ab" typed, it listed the Xenon that another box had asked for with "x".
+
+## 2027-01-06, at bcdb739
+This second review of the same code looked where the first didn't, again from a separate program.
+- **Known answers.** In 5,000 sessions with up to three groups and answers out of order, leaving a strict box gave the verdict that its catalog called for. In 500 more, Down reached every option once and in order, through late, empty and overlapping pages.
+- **Widgets.** 2,000 sessions went the same way, call for call, with the box's own edits as with a pretend widget that made them itself and echoed every change. I didn't try a real one.
+- **Text.** I checked every Unicode 14 character against its other cases and its composed and decomposed forms. The only misses were Turkish ı, a Greek iota subscript, and letters that become two, such as ß and ﬁ (gap 5 above). Left, Right, Backspace and Delete agreed on where characters end in 20,000 odd texts.
+- **Callers.** A program that adds the package can be released, and `stet prove deps` passes there. Values that can't be copied, NaN, trees and optionals all worked, and so did answering requests from several tasks.
+- **Size.** Nothing panicked or took half a second with 100,000 groups, one character of 200,000 mixed accents or 100,000 joined emoji, or 10,000 options that share their first 200 letters.
+
+### Bugs
+I found no new one. Bug 1 above is still there.
+
+### For the owner to decide
+I saw each of these, and an owner could fairly have wanted it. They're numbered on from the list above, worst first.
+
+9. **A check can accept one of several matches without saying so.** Paste "springfield" in a strict box, answer with the one in Illinois and a `next_page`, and `leave()`. Illinois is accepted, though Missouri's may be on that page. It's also accepted if a first group, such as recent places, lists it alone while the second lists both.
+10. **In a strict box, a cache outranks the fresh results.** README.md says to make them two groups, with the cached ones shown first. Paste "pen" and press Enter. Answer the second group with today's Pen, and the first with an old one, and the old value is accepted. If the first fails instead, the text is rejected as `:lookup_failed`, with Pen listed in the popup.
+11. **A real option that was on a later page can be accepted as free text.** Paste "p", and load two pages, Pan and then Paris. Type "a", and press Down to preview Paris. Answer "pa" with the same first page, and press Enter. The field says "Paris", but the value is `:free_text("Paris")`, with no id.
+12. **A widget's or a toolkit's own events can change the outcome.** README.md warns of the last two, and says that `close` cancels a check.
+    - A widget may report "pa[ris]" in two steps, first the text as "paris|" and then the selection. That makes it a preview, so `leave()` accepts Paris, which the user never picked. Without those reports it restores "pa".
+    - If a toolkit calls `close()` after `leave()`, as its popup goes away, a strict box keeps "zz" with no check and no rejection.
+    - An echo of "pa[ris]" that comes after Enter clears the accepted Paris, and reopens the popup.
+    - With Paris previewed, `leave()` and then a click on Parma accepts Paris.
+13. **A check rejects text that looks right.** It says `:no_match` for "Pen" with a space or a newline after it, as a phone's keyboard or a paste may leave. So it does for "O’Brien" against "O'Brien", and for "New York" with a no-break space.
+14. **Typing on through a Hindi completion can switch to another name.** With दिल्ली and दिलशाद listed, type दि, and the first completes it. Type its next letter, ल, and the highlight goes to दिलशाद. Nor does क complete किताब. Only whole characters are compared, and NOTES.md's "begins with the typed text" doesn't say so.
+15. **Left and Right are backward in Hebrew.** Left always goes toward the text's start, which is on the right there. So in a completion, the arrow that points to its end goes back to the typed part. README.md doesn't mention right-to-left text.
+16. **The user can't retry a request that was lost.** If the caller never reports its failure, a check still waits a day later. Escape, Enter and `load_more` send nothing, until the text changes.
+17. **An empty cursor counts as another page.** If a source ends with `next_page: ""` and starts over when it's given that, Down never gets past the last option, and fetches the first page again each time.
+18. **A `delay` above 600 ms is cut short unless `max_delay` is raised too.** With `Options { delay: 1s }`, a single letter is looked up after 600 ms, though README.md gives `max_delay` as the limit "while typing goes on".
