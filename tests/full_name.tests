@@ -1,5 +1,5 @@
 // An option whose whole text has been typed wins the completion over any that only begins with it.
-import ../combobox { Batch, Edit, Key, Options }
+import ../combobox { Batch, Edit, Key, Options, Request }
 import ../helpers { parse_field }
 import ./driver { Driver, batch, batch_with_ids }
 
@@ -102,7 +102,37 @@ test "if results drop the highlighted match, another match takes its place" {
   expect driver.field() == "pen|" and driver.box.highlight?.id == "2"
 }
 
-// The next two keep rule 2 of NOTES.md, which has the open question on it.
+// Returns a box in which Pen has completed "pen", and the requests for "pe" and "pen".
+fn with_pen_ahead_of_its_answers() -> (Driver, Request, Request) {
+  var driver = with_pencil_and_pen("p")
+  pe = driver.ask("e")
+  pen = driver.ask("n")
+  expect driver.field() == "pen|" and driver.box.highlight?.id == "Pen"
+  (driver, pe, pen)
+}
+
+test "a match that's dropped leaves the typed text, and completes it again when it comes back" {
+  (start, pe, pen) = with_pen_ahead_of_its_answers()
+  var driver = start
+  driver.answer(pe, ["Pencil", "Peg"])
+  expect driver.field() == "pen|" and driver.box.highlight is none
+  driver.answer(pen, ["Pencil", "Pen"])
+  expect driver.field() == "pen|" and driver.popup() == "Pencil >Pen"
+  driver.press(:enter)
+  expect driver.accepted() == "<Pen>"
+}
+
+test "if it doesn't come back, a longer option has to wait for the next edit" {
+  (start, pe, pen) = with_pen_ahead_of_its_answers()
+  var driver = start
+  driver.answer(pe, ["Pencil", "Peg"])
+  driver.answer(pen, ["Pencil"])
+  expect driver.field() == "pen|" and driver.box.highlight is none
+  driver.insert("c")
+  expect driver.field() == "penc[il]"
+}
+
+// The tests below keep rule 2 of NOTES.md.
 test "a late match doesn't take the highlight from an option that's still listed" {
   var driver = Driver()
   driver.answer(driver.ask("pe"), ["Pencil"])
