@@ -927,7 +927,7 @@ spec fn ComboBox.ends_like(self, key: OptionKey) -> Bool {
 }
 
 // A match is highlighted, and nothing is added to the typed text or selected.
-spec fn ComboBox.completes_with_match(self) -> Bool {
+pub spec fn ComboBox.completes_with_match(self) -> Bool {
   @showing == :completion
     and @field.text == @typed.text
     and @field.anchor == @field.caret == @typed.text.size

@@ -186,6 +186,33 @@ pub fn wait_with_highlight(edit box: ComboBox<Text>, key: OptionKey, events: [Ev
   }
 }
 
+// Once a match has completed the text, an answer gives the highlight only to a match, whatever but
+// an edit has happened in between. It can also give it back to an option that the user is
+// previewing. Returns the box as it was just before that answer.
+pub fn match_then_receive(
+  edit box: ComboBox<Text>,
+  events: [Event],
+  request: Request,
+  batch: Batch<Text>,
+) -> ComboBox<Text> {
+  proved require box.is_valid() and box.completes_with_match()
+  claim if box.highlight is some(key) {
+    box.completes_with_match() or result.highlight == key or result.is_previewing(key)
+  } else {
+    box.field == box.typed or result.showing == :preview
+  }
+
+  for event in events {
+    invariant box.is_valid()
+
+    handle(edit box, event)
+  }
+
+  before = box
+  handle(edit box, :answer(request, batch))
+  before
+}
+
 // For as long as an option is previewed, it's highlighted whenever it's listed, and no other is.
 pub fn stay_in_preview(edit box: ComboBox<Text>, key: OptionKey, events: [Event]) {
   proved require box.is_valid()

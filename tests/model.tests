@@ -17,6 +17,8 @@ pub data Model {
   is_open: Bool = false,
   accepted: Accepted<Text>? = none,
   was_typing: Bool = false,
+  // Each completion that has been shown since the last edit.
+  completions: List<Field> = [],
   is_checking: Bool = false,
   rejection: Rejection? = none,
 }
@@ -84,6 +86,7 @@ pub fn Model.apply(edit self, change: Edit, now: MonotonicTime) {
 
   is_new_text = edited.text != @typed.text
   @typed = edited
+  @completions.clear()
   @is_checking = false
   if @is_long_enough() { @open() } else { @is_open = false }
   @was_typing = change is :insert(_) | :native(_, :typing) and adds_at_end and @is_open
@@ -115,6 +118,7 @@ fn Model.complete(edit self, key: OptionKey?) -> Bool {
   if plain(offered.first_items(typed.size)) != plain(typed) { return false }
   text = @typed.text + offered[typed.size..].join("")
   @field = Field { text, anchor: @typed.text.size, caret: text.size }
+  @completions.push(@field)
   @showing = :completion
   @highlight = key
   true
@@ -125,10 +129,11 @@ fn Model.matches(self) -> List<Listed> {
   @ledger.listed().filter(option => plain(characters(option.suggestion.text)) == typed)
 }
 
-// If any options match, only they are tried.
+// Only matches are tried if there are any, or if one has completed the text since the last edit.
 fn Model.complete_with_best(edit self, followed: OptionKey?) {
   matches = @matches()
-  candidates = if matches.is_empty() { @ledger.listed() } else { matches }
+  has_matched = @completions.any(shown => shown.text == @typed.text)
+  candidates = if matches.is_empty() and not has_matched { @ledger.listed() } else { matches }
   if candidates.any(option => option.key == followed) and @complete(followed) { return }
   for option in candidates {
     if @complete(option.key) { return }
