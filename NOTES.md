@@ -1,7 +1,7 @@
 # Notes
 
 ## Open questions
-- Should a match that arrives late take the highlight from a longer option that's still listed? The ticket on names typed in full says that a match wins even if it arrives afterward, but rule 2 and SPEC.md forbid that move, and the ticket doesn't lift them. So for now it doesn't. If the field is "pen[cil]" when Pen arrives, from a newer query, another group or a later page, Enter still accepts Pencil. To let Pen win there, rule 2 needs an exception, and an answer that lands just before Enter could then change what's accepted.
+- Should rule 16 outrank rules 2 and 9? The ticket that added it lifts neither, so for now it doesn't, and a longer option can be highlighted after a match in two ways. If results rename the highlighted Pen to "Pen, blue", under the same id, it keeps the highlight, and the field shows "pen[, blue]". And if I preview Pencil with an arrow, and results drop it and list it again, it's highlighted again.
 
 ## Rules that must always hold
 1. Results for an older query never replace newer ones.
@@ -19,6 +19,7 @@
 13. A box never has two of these at once: a waiting check, a rejection, an accepted value.
 14. Right after I type the last letter of a listed option's name, no longer option completes my text.
 15. Preferring a match never changes what I typed or the order of the rows, and accepts nothing by itself.
+16. Once a match has completed my text, results never hand the highlight to a longer option before my next edit, unless I'm previewing that option (rule 9).
 
 ## Other rules that a user would notice
 - "Ask for more" means both sending a query and fetching its next page.
@@ -35,6 +36,7 @@
 - Typing completes with a match if there is one, in any group, on any page and even if stale. Of several, the highlighted one stays, or else the first in the popup wins.
 - With no match, typing on stays with the highlighted option for as long as it begins with the typed text. Otherwise the first that does completes it.
 - Results pick an option in the same way, but only if none was highlighted or they drop the one that was (rule 2).
+- Once a match has completed the text, results pick only a match until the next edit. While none is listed, the field is the typed text, with nothing highlighted.
 - Editing a preview or a completion makes what's left of it the typed text. Moving the caret in one doesn't, so Escape still undoes it.
 - If results drop a completion's option, the completion is withdrawn, and the new list may supply another. But a completion in which the caret has moved is a preview.
 - If results drop a previewed option, its text stays in the field with nothing highlighted. Unless the box is strict, Enter or Tab then accepts that as free text. The arrows start from the typed text's place. Any later results that list it, on any page and even if stale, highlight it again without touching the field.

@@ -71,6 +71,8 @@ An option whose whole text is the typed text, ignoring case but not accents, is 
 
 **A late match doesn't take the highlight from an option that's still listed.** If the field already shows "pen[cil]" when Pen arrives, and Pencil is still there, Enter accepts Pencil.
 
+Once a match has completed the text, results give the highlight only to a match, until the next edit. If they drop it and list no other, the field is the typed text, with nothing highlighted, until a match arrives. But a match that's renamed keeps the highlight, and a previewed option still gets it back.
+
 ## A strict box
 With `is_strict: true`, the user can only accept a real option, though your program can still `accept` any value. With nothing highlighted, Enter or Tab starts a *check* of the typed text, and so does `leave()` outside a preview. The check asks at once for whatever is unsent or has failed, and goes by the first group that:
 
@@ -113,7 +115,8 @@ Two limits apply throughout. The rules about a match rely on the code that compa
 - After an edit that deletes text, nothing is completed until the next edit, and results leave the field exactly as it is.
 - That holds even if a widget calls the deletion typing, as long as it cuts off the end of the text, or shortens the text by at least the selection's size. The exception is a cut that leaves one character of the selection, as from "par[is]" to "pari".
 - A completion only adds to the typed text. What it adds is the end of the highlighted option's text, and exactly that is selected.
-- Right after you type a listed option's whole name, nothing is added to it. If the box completes the text then, it highlights a match, and stays with the highlighted one if that matches. But if a later answer drops the match, a longer option can complete the text again.
+- Right after you type a listed option's whole name, nothing is added to it. If the box completes the text then, it highlights a match, and stays with the highlighted one if that matches.
+- Once a match has completed the text, and until the next edit, results only give the highlight to a match, or back to the option that's being previewed. If they leave nothing highlighted outside a preview, the field is the typed text.
 - When results complete the text, they use a match if one is listed, unless the highlighted option is still listed.
 - Completing never changes the typed text, never adds or reorders options, and accepts nothing.
 - Typing and pasting replace exactly the selection. Backspace and Delete remove only the selection, or else text next to the caret on their own side.

@@ -79,6 +79,8 @@ pub type ComboBox<T: Owned> {
   previewed: OptionKey? = none,
   // Whether the user's last action was to type at the end of the text.
   may_complete: Bool = false,
+  // Whether a match has completed the text since the last edit.
+  has_matched: Bool = false,
   query_number: Size = 0,
   burst: Burst? = none,
 }
@@ -142,6 +144,11 @@ pub type ComboBox<T: Owned> {
   // Once completion has stopped, only an edit can allow it again.
   claim every pub method except [apply] {
     if (old self).is_valid() and not old @may_complete { @is_done_completing() }
+  }
+
+  // Only an edit makes the box forget that a match has won.
+  claim every pub method except [apply] {
+    if old @has_matched { @has_matched }
   }
 
   // A strict box stays strict, and only the program can give it free text.
@@ -252,6 +259,7 @@ pub fn ComboBox.apply(edit self, change: Edit, now: MonotonicTime) {
   @may_complete =
     @options.completes_inline and is_long_enough and completion.is_invited(@field, change, edited)
 
+  @has_matched = false
   was_highlighted = @highlight
   @typed = edited
   @show_typed()
@@ -745,9 +753,12 @@ fn ComboBox.follow_highlight(edit self) {
 }
 
 fn ComboBox.complete_with_best(edit self, was_highlighted: OptionKey?) {
-  if @may_complete and completion.pick(@typed.text, @groups, was_highlighted) is some(key) {
-    @complete_with(key)
-  }
+  if not @may_complete { return }
+  key = completion.pick(@typed.text, @groups, was_highlighted) else return
+
+  // The user has seen a match win, and may be about to accept it, so no longer option stands in.
+  if @has_matched and @find(key) is some(best) and not is_match(@typed.text, best.text) { return }
+  @complete_with(key)
 }
 
 // Changes nothing if this option can't complete the typed text now.
@@ -756,6 +767,7 @@ fn ComboBox.complete_with(edit self, key: OptionKey) {
   suggestion = @find(key) else return
   rest = completion.remainder(@typed.text, suggestion.text) else return
   @field = completion.completed(@typed.text, rest)
+  if @field.text.size == @typed.text.size { @has_matched = true }
   @showing = :completion
   @highlight = key
 }
@@ -907,8 +919,11 @@ spec fn ComboBox.is_consistent(self) -> Bool {
     and (if @showing != :preview { @previewed is none })
     and match @showing {
       :typed => @field == @typed
-      :completion =>
-        @may_complete and @highlight is some(key) and @selects_only_added_text() and @ends_like(key)
+      :completion => @may_complete
+        and @highlight is some(key)
+        and @selects_only_added_text()
+        and @ends_like(key)
+        and if @field.text.size == @typed.text.size { @has_matched }
       :preview => not @may_complete and @previewed is some(key) and @highlights_if_listed(key)
     }
 }
@@ -934,6 +949,8 @@ pub spec fn ComboBox.completes_with_match(self) -> Bool {
     and @highlight is some(key)
     and names_match(@typed.text, @groups, key)
 }
+
+pub spec fn ComboBox.remembers_match(self) -> Bool { @has_matched }
 
 spec fn ComboBox.previews(self, key: OptionKey) -> Bool {
   @showing == :preview

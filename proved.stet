@@ -203,7 +203,7 @@ pub fn match_then_receive(
   }
 
   for event in events {
-    invariant box.is_valid()
+    invariant box.is_valid() and box.remembers_match()
 
     handle(edit box, event)
   }

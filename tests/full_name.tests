@@ -132,6 +132,15 @@ test "if it doesn't come back, a longer option has to wait for the next edit" {
   expect driver.field() == "penc[il]"
 }
 
+test "a longer option that the user previews after a match still gets its highlight back" {
+  (start, pe, pen) = with_pen_ahead_of_its_answers()
+  var driver = start
+  driver.press(:up)
+  driver.answer(pe, ["Peg"])
+  driver.answer(pen, ["Pencil", "Pen"])
+  expect driver.field() == "Pencil|" and driver.popup() == ">Pencil Pen"
+}
+
 // The tests below keep rule 2 of NOTES.md.
 test "a late match doesn't take the highlight from an option that's still listed" {
   var driver = Driver()
@@ -147,4 +156,13 @@ test "nor does one from a slower group" {
   driver.answer(requests[0], ["Pencil"])
   driver.answer(requests[1], ["Pen"])
   expect driver.field() == "pen[cil]" and driver.popup() == "A: >Pencil B: Pen"
+}
+
+test "a match that's renamed keeps the highlight, but no longer option inherits it" {
+  (start, pe, pen) = with_pen_ahead_of_its_answers()
+  var driver = start
+  expect driver.box.receive(pe, batch_with_ids([("Pen", "Pen, blue")]))
+  expect driver.field() == "pen[, blue]" and driver.box.highlight?.id == "Pen"
+  driver.answer(pen, ["Pencil"])
+  expect driver.field() == "pen|" and driver.box.highlight is none
 }
