@@ -13,7 +13,7 @@ fn checking(key: Key) -> (Driver, Request) {
 
 type Canceling = escape | backspace | down | up | close | reset
 
-test "Escape, an edit, an arrow, closing and a reset cancel a check, with no verdict" {
+test "Escape, an edit, an arrow, closing an open popup and a reset cancel a check, with no verdict" {
   (start, request) = checking(each(Key.enter, Key.tab))
   var driver = start
   match each(Canceling.all) {
@@ -21,7 +21,10 @@ test "Escape, an edit, an arrow, closing and a reset cancel a check, with no ver
     :backspace => driver.apply(:backspace)
     :down => driver.press(:down)
     :up => driver.press(:up)
-    :close => driver.box.close()
+    :close => {
+      driver.box.open()
+      driver.box.close()
+    }
     :reset => driver.box.reset("Paris")
   }
 

@@ -41,24 +41,31 @@ test "leaving doesn't accept an option that's highlighted but isn't previewed" {
   expect driver.accepted() is none and driver.field() == "pari|"
 }
 
-// The typed text is "pa", which the one option that's left would match.
-fn with_parma_dropped(is_strict: Bool) -> Driver {
+// The typed text is "pa", and one option is left.
+fn with_parma_dropped(is_strict: Bool, left: Str = "Pa") -> Driver {
   var driver = Driver(Options { is_strict })
   driver.answer(driver.ask("p"), ["Paris", "Parma"])
   late = driver.ask("a")
   driver.press(:down)
-  driver.answer(late, ["Pa"])
+  driver.answer(late, [left])
   expect driver.field() == "Parma|"
   driver
 }
 
-test "leaving a preview whose option was dropped only restores the typed text" {
-  var driver = with_parma_dropped(is_strict: each(false, true))
+test "leaving a preview whose option was dropped restores the typed text" {
+  var driver = with_parma_dropped(is_strict: false)
   driver.box.leave()
   expect driver.status() == "undecided" and driver.field() == "pa|" and not driver.box.is_open
 }
 
-test "in a strict box, Enter and Tab do the same, and are handled as Escape is" {
+test "a strict box then checks that text" {
+  (left, status, field) = each(("Pa", "accepted <Pa>", "Pa|"), ("Pan", "no_match", "pa|"))
+  var driver = with_parma_dropped(is_strict: true, left: left)
+  driver.box.leave()
+  expect driver.status() == status and driver.field() == field and not driver.box.is_open
+}
+
+test "in a strict box, Enter and Tab only restore it, and are handled as Escape is" {
   var driver = with_parma_dropped(is_strict: true)
   expect driver.box.press(each(Key.enter, Key.tab)) == :handled
   expect driver.status() == "undecided" and driver.field() == "pa|" and not driver.box.is_open
@@ -69,4 +76,23 @@ test "leaving keeps the value that was accepted" {
   driver.press(:tab)
   driver.box.leave()
   expect driver.accepted() == "<Paris>" and driver.wait().is_empty()
+}
+
+test "a check goes on if the toolkit closes the popup after the focus has left" {
+  var driver = Driver(Options { is_strict: true })
+  driver.insert("zz")
+  driver.box.leave()
+  driver.box.close()
+  expect driver.status() == "waiting" and driver.box.next_poll_in(driver.now) == 0s
+  driver.answer(driver.wait(0s)[0], [])
+  expect driver.status() == "no_match"
+}
+
+test "closing the popup that Enter left open cancels its check" {
+  var driver = Driver(Options { is_strict: true })
+  driver.insert("zz")
+  driver.press(:enter)
+  expect driver.status() == "waiting" and driver.box.is_open
+  driver.box.close()
+  expect driver.status() == "undecided" and driver.wait().is_empty()
 }
