@@ -298,6 +298,30 @@ pub fn run_strict_session(options: Options, steps: [Step]) -> ComboBox<Text> {
   box
 }
 
+// Once the user has left a strict box, a form can always tell where its text stands, whatever the
+// toolkit and the sources go on to do.
+pub fn leave_then_wait(edit box: ComboBox<Text>, events: [Event]) {
+  proved require box.is_valid() and box.is_strict()
+  claim is_accounted_for(box)
+
+  box.leave()
+  for event in events {
+    invariant box.is_valid() and box.is_strict() and not box.is_open and is_accounted_for(box)
+
+    is_still_away = match event {
+      :close | :leave | :select(_, _) | :report(_, _, _) => true
+      :load_more(_) | :poll(_) | :answer(_, _) | :failure(_) => true
+      :key(_) | :open | :choose(_) | :accept(_) | :reset(_) => false
+    }
+
+    if is_still_away { handle(edit box, event) }
+  }
+}
+
+spec fn is_accounted_for(box: ComboBox<Text>) -> Bool {
+  box.field.text == "" or box.accepted is not none or box.rejection is not none or box.is_checking
+}
+
 // Once a check is cancelled or has rejected, nothing is accepted until that's asked for again.
 pub fn run_without_check(edit box: ComboBox<Text>, steps: [Step]) {
   proved require box.is_valid()
