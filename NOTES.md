@@ -20,6 +20,7 @@
 14. Right after I type the last letter of a listed option's name, no longer option completes my text.
 15. Preferring a match never changes what I typed or the order of the rows, and accepts nothing by itself.
 16. Once a match has completed my text, results never hand the highlight to a longer option before my next edit, unless I'm previewing that option (rule 9).
+17. Right after I leave a strict box, its text is empty, accepted, rejected or being checked.
 
 ## Other rules that a user would notice
 - "Ask for more" means both sending a query and fetching its next page.
@@ -48,6 +49,7 @@
 - The arrows go from the last option to the typed text, and then to the first. Reaching a group's last option fetches its next page, and Down waits for that page at the bottom of the popup.
 - Each Up or Down, even one that opens the popup, wants the next page of every group that has a `more` row and no options. That's due at once, and the highlight doesn't wait for it.
 - Escape also closes the popup.
+- Closing a popup that's already closed changes nothing.
 - Leaving the field accepts a previewed option that's highlighted, including a completion in which the caret has moved. Otherwise it restores the typed text and closes the popup.
 - In a box that isn't strict, with nothing highlighted, Enter accepts the field's text, even if it's empty, unless a value is accepted already. Tab does so only for a preview.
 - An id that's repeated within a group is listed once, where it first came. Options with different ids are all listed, even if they read the same.
@@ -59,9 +61,9 @@
   - If a value is accepted already, or the text is empty, they only close the popup, and are ignored.
   - Text that's too short to look up is rejected as too short. Enter is handled, and Tab is ignored.
   - They start a check. Enter opens the popup and is handled, and Tab closes it and is ignored, but either says so if the check accepts at once.
-- Leaving, if it accepts no preview, treats the typed text as Tab would, unless it left a preview whose option was dropped.
+- Leaving, if it accepts no preview, treats the typed text as Tab would outside a preview, even if it left one whose option was dropped.
 - When a check starts, whatever is unsent or has failed is due at once, even a later page that was wanted before. Nothing awaited is sent twice, and the check itself wants no further page. Completion stops until the next edit.
 - In a check, stale options never count as matches.
 - At its start, and after each answer or failure, a check goes by the first group that is loading on any page (it waits), has failed (lookup failed), lists one match (accepted, as if clicked) or lists several (ambiguous). With no such group, the text is rejected as no match.
-- An edit, Up, Down, Escape, closing, accepting or a reset cancels a check, with no verdict. That Escape is handled, even with the popup closed. Caret moves, a widget's echo, an edit that's ignored, opening and `load_more` don't cancel it. Another Enter, Tab or leaving starts it again.
+- An edit, Up, Down, Escape, closing an open popup, accepting or a reset cancels a check, with no verdict. That Escape is handled, even with the popup closed. Caret moves, a widget's echo, an edit that's ignored, opening and `load_more` don't cancel it. Another Enter, Tab or leaving starts it again.
 - A rejection ends the check, and leaves the field and the popup as they are. It lasts until the typed text changes, a value is accepted, another check starts or the box is reset.

@@ -74,7 +74,7 @@ An option whose whole text is the typed text, ignoring case but not accents, is 
 Once a match has completed the text, results give the highlight only to a match, until the next edit. If they drop it and list no other, the field is the typed text, with nothing highlighted, until a match arrives. But a match that's renamed keeps the highlight, and a previewed option still gets it back.
 
 ## A strict box
-With `is_strict: true`, the user can only accept a real option, though your program can still `accept` any value. With nothing highlighted, Enter or Tab starts a *check* of the typed text, and so does `leave()` outside a preview. The check asks at once for whatever is unsent or has failed, and goes by the first group that:
+With `is_strict: true`, the user can only accept a real option, though your program can still `accept` any value. With nothing highlighted, Enter or Tab starts a *check* of the typed text, and so does `leave()` unless it accepts a preview. The check asks at once for whatever is unsent or has failed, and goes by the first group that:
 
 | The group | The check |
 |-|-|
@@ -83,7 +83,7 @@ With `is_strict: true`, the user can only accept a real option, though your prog
 | lists one option whose whole text is the typed text, ignoring case | accepts that option, as if clicked |
 | lists several | rejects the text as `:ambiguous` |
 
-With no such group, the rejection is `:no_match`. Text below `min_length` is rejected as `:too_short`, and empty or accepted text is left alone. An edit, Up, Down, Escape, `close`, accepting or `reset` cancels a check. NOTES.md has the details.
+With no such group, the rejection is `:no_match`. Text below `min_length` is rejected as `:too_short`, and empty or accepted text is left alone. An edit, Up, Down, Escape, closing an open popup, accepting or `reset` cancels a check. `close()` changes nothing if the popup is closed already, so your toolkit may call it after `leave()`. NOTES.md has the details.
 
 - **A check fetches no further page.** It misses a match, or a second one, on a page that hasn't been asked for. So have your source put exact matches first.
 - Keep polling and answering after the popup closes or the focus leaves, and read `accepted` and `rejection` after `receive` and `report_failure` too.
@@ -124,7 +124,7 @@ Two limits apply throughout. The rules about a match rely on the code that compa
 **Accepting**
 - Enter and Tab accept the highlighted option, and a click accepts its own option if that's still listed. With none highlighted, a key can only accept the field's text, unless the box is strict.
 - Leaving closes the popup, and accepts a previewed option that's highlighted. Otherwise it restores the typed text.
-- A strict box then checks that text, **unless the focus left a preview whose option was dropped.** Then the text is neither accepted nor rejected, so go by `accepted`, and not by the lack of a `rejection`.
+- Right after a strict box is left, its text is empty, accepted, rejected or being checked. That stays so through any closing, echoes, requests, answers and failures.
 - The accepted value's text is always the typed text. The value stays until that text changes, another value is accepted or `reset` is called.
 
 **A strict box**
@@ -134,7 +134,7 @@ Two limits apply throughout. The rules about a match rely on the code that compa
 - A box never has two of these at once: a waiting check, a rejection, an accepted value.
 - A check waits only while the table above says so, and each of its rejections is the one that the table gives.
 - Starting a check makes each failed group want another try, and wants nothing else new: no further page, and nothing that's awaited.
-- An edit, Up, Down, Escape, closing, accepting and a reset cancel a check, with no rejection. Caret moves, echoes and opening don't.
+- An edit, Up, Down, Escape, closing an open popup, accepting and a reset cancel a check, with no rejection. Caret moves, echoes and opening don't, and closing a closed popup changes nothing.
 - A rejection lasts until the typed text changes, a value is accepted, the text is judged again or the box is reset.
 
 **Rows and requests**

@@ -353,7 +353,7 @@ pub fn ComboBox.press(edit self, key: Key) -> Outcome {
 
       // A second Enter mustn't turn the option that the first accepted into plain text.
       if @showing == :typed and (key == :tab or @accepted is not none) {
-        @close()
+        @dismiss()
         return :ignored
       }
 
@@ -362,7 +362,7 @@ pub fn ComboBox.press(edit self, key: Key) -> Outcome {
     }
     :escape => {
       if not @is_open and not @is_checking { return :ignored }
-      @close()
+      @dismiss()
     }
     :left => @move_caret(@field.moved(:left))
     :right => @move_caret(@field.moved(:right))
@@ -405,7 +405,7 @@ pub fn ComboBox.reset(edit self, text: Str = "") {
   @typed = Field.with_caret_at_end(text)
   @accepted = none
   @rejection = none
-  @close()
+  @dismiss()
   @start_query(keeps_rows: false)
 }
 
@@ -430,15 +430,16 @@ pub fn ComboBox.load_more(edit self, group: Size) {
   @groups[group].want_next_page()
 }
 
-// Closes the popup, restores what was typed, and cancels any check.
+// Closes the popup, restores what was typed, and cancels any check. If the popup is closed already,
+// it changes nothing, since a toolkit may call it just after `leave` has started a check.
 pub fn ComboBox.close(edit self) {
-  claim @field == old @typed and @typed == old @typed and not @is_open and not @is_checking
+  claim if old @is_open {
+    @field == old @typed and @typed == old @typed and not @is_open and not @is_checking
+  } else {
+    identical(self, old self)
+  }
 
-  @show_typed()
-  @may_complete = false
-  @is_open = false
-  @is_checking = false
-  @burst = none
+  if @is_open { @dismiss() }
 }
 
 // Call this when the focus leaves the field. It accepts a previewed option that's highlighted, and
@@ -449,14 +450,15 @@ pub fn ComboBox.leave(edit self) {
     if old @showing == :preview and old @highlight is some(shown) {
       @has_accepted((old self).find(shown))
     } else if @is_strict() {
-      @has_insisted(old self)
+      @has_insisted(ComboBox { ..old self, showing: :typed })
     } else {
       @keeps_text_and_value(old self) and identical(@groups, old @groups)
     }
   }
 
   if @previewed is some(key) and @choose(key) { return }
-  if @options.is_strict { _ = @insist_on_option(is_enter: false) } else { @close() }
+  @dismiss()
+  if @options.is_strict { _ = @insist_on_option(is_enter: false) }
 }
 
 // Returns the requests that are due, each of them once. Answer each with `receive` or
@@ -668,16 +670,16 @@ fn ComboBox.insist_on_option(edit self, is_enter: Bool) -> Outcome {
 
   // The previewed option was dropped, and the user can't see the typed text that would be checked.
   if @showing == :preview {
-    @close()
+    @dismiss()
     return :handled
   }
 
   if @accepted is not none or @typed.text.is_empty() {
-    @close()
+    @dismiss()
     return :ignored
   }
 
-  if is_enter { @open() } else { @close() }
+  if is_enter { @open() } else { @dismiss() }
   if @is_long_enough(@typed.text) { @start_check() } else { @reject(:too_short) }
   if @accepted is not none { :accepted } else if is_enter { :handled } else { :ignored }
 }
@@ -722,6 +724,15 @@ fn ComboBox.retry_failed(edit self) {
   claim @has_only_retried(old self) and @differs_only_in_requests(old self)
 
   for edit group in @groups { group.retry() }
+}
+
+// Restores what was typed and cancels any check, whether or not there's a popup to close.
+fn ComboBox.dismiss(edit self) {
+  @show_typed()
+  @may_complete = false
+  @is_open = false
+  @is_checking = false
+  @burst = none
 }
 
 fn ComboBox.show_typed(edit self) {

@@ -164,6 +164,7 @@ pub fn Model.press(edit self, key: Key) -> Outcome {
     :enter | :tab => return @press_to_accept(key)
     :escape => {
       had_effect = @is_open or @is_checking
+      @is_checking = false
       @close()
       return if had_effect { :handled } else { :ignored }
     }
@@ -300,6 +301,8 @@ pub fn Model.reset(edit self, text: Str) {
   @typed = caret_between(text, "")
   @accepted = none
   @rejection = none
+  @is_checking = false
+  @show_typed()
   @close()
   @ledger.forget()
 }
@@ -311,6 +314,7 @@ pub fn Model.open(edit self) {
 }
 
 pub fn Model.close(edit self) {
+  if not @is_open { return }
   @show_typed()
   @is_open = false
   @is_checking = false
@@ -319,10 +323,9 @@ pub fn Model.close(edit self) {
 }
 
 pub fn Model.leave(edit self) {
-  was_preview = @showing == :preview
-  if was_preview and @choose(@highlight) { return }
+  if @showing == :preview and @choose(@highlight) { return }
   @close()
-  if @ledger.options.is_strict and not was_preview { _ = @press(:tab) }
+  if @ledger.options.is_strict { _ = @press(:tab) }
 }
 
 pub fn Model.due_in(self, now: MonotonicTime) -> Duration? {
