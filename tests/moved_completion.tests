@@ -1,0 +1,96 @@
+// The caret moves in a completion, which makes it a preview, and a later move may undo that.
+import ../combobox { Cause, Field, Key, Request }
+import ../helpers { parse_field }
+import ./driver { Driver, batch }
+
+// The field shows "pa[ris]", from the answer for "p". Returns the request for "pa" too.
+fn completing() -> (Driver, Request) {
+  var driver = Driver()
+  driver.answer(driver.ask("p"), ["Paris"])
+  pa = driver.ask("a")
+  (driver, pa)
+}
+
+test "a completion that a widget echoes in two steps isn't accepted by leaving" {
+  (first, anchor, caret) = each(("paris|", 2, 5), ("|paris", 5, 2))
+  var driver = Driver()
+  driver.answer(driver.ask("pa"), ["Paris"])
+  driver.apply(:native(parse_field(first), :other))
+  if each(true, false) {
+    expect driver.box.select(anchor, caret)
+  } else {
+    driver.apply(:native(Field { text: "paris", anchor, caret }, each(Cause.all)))
+  }
+
+  expect driver.box.showing == :completion and driver.box.field == parse_field("pa[ris]")
+  driver.box.leave()
+  expect driver.field() == "pa|" and driver.accepted() is none
+}
+
+test "without the second step, it's a preview" {
+  var driver = Driver()
+  driver.answer(driver.ask("pa"), ["Paris"])
+  driver.apply(:native(parse_field("paris|"), :other))
+  driver.box.leave()
+  expect driver.accepted() == "<Paris>"
+}
+
+test "results can replace a completion whose selection was put back" {
+  (start, pa) = completing()
+  var driver = start
+  driver.press(:end)
+  expect driver.box.select(2, 5)
+  driver.answer(pa, ["Parma"])
+  expect driver.field() == "pa[rma]"
+}
+
+test "it stays a preview if the box has taken an answer in between" {
+  (start, pa) = completing()
+  var driver = start
+  driver.press(:end)
+  driver.answer(pa, ["Paris"])
+  expect driver.box.select(2, 5) and driver.box.showing == :preview
+  driver.box.leave()
+  expect driver.accepted() == "<Paris>"
+}
+
+test "a request, a failure and an answer that's refused don't count" {
+  var driver = Driver()
+  p = driver.ask("p")
+  driver.answer(p, ["Paris"])
+  driver.insert("a")
+  driver.press(:end)
+  driver.box.report_failure(driver.wait()[0])
+  expect not driver.box.receive(p, batch(["Parma"]))
+  expect driver.box.select(2, 5) and driver.box.showing == :completion
+}
+
+test "a match is a completion again once the caret is at the end, and has still won" {
+  var driver = Driver()
+  driver.answer(driver.ask("pe"), ["Pen"])
+  pen = driver.ask("n")
+  driver.press(:left)
+  expect driver.box.showing == :preview
+  driver.press(each(Key.right, Key.end))
+  expect driver.box.showing == :completion
+  driver.answer(pen, ["Pencil"])
+  expect driver.field() == "pen|" and driver.box.showing == :typed and driver.popup() == "Pencil"
+}
+
+test "an arrow's preview never becomes a completion" {
+  var driver = Driver()
+  driver.apply(:paste("pa"))
+  driver.answer(driver.wait()[0], ["Paris"])
+  driver.press(:down)
+  expect driver.box.select(2, 5)
+  driver.box.leave()
+  expect driver.accepted() == "<Paris>"
+}
+
+test "not even if it reads the same as the completion that came before it" {
+  var driver = Driver()
+  driver.answer(driver.ask("Pa"), ["Paris", "Parma"])
+  for key in [Key.end, :down, :up] { driver.press(key) }
+  expect driver.box.select(2, 5) and driver.field() == "Pa[ris]"
+  expect driver.box.showing == :preview
+}
