@@ -1168,7 +1168,7 @@ spec fn ComboBox.leaves_other_groups(self, earlier: ComboBox<T>, changed: Size) 
 
 // The field, the highlight, the options and all else are as they were, apart from how far each
 // group's request has got and when the next is due.
-spec fn ComboBox.differs_only_in_requests(self, earlier: ComboBox<T>) -> Bool {
+pub spec fn ComboBox.differs_only_in_requests(self, earlier: ComboBox<T>) -> Bool {
   identical(self, ComboBox { ..earlier, groups: @groups, burst: @burst })
     and @groups.size == earlier.groups.size
     and every index, group in earlier.groups { @groups[index].differs_only_in_requests(group) }

@@ -233,6 +233,35 @@ pub fn stay_in_preview(edit box: ComboBox<Text>, key: OptionKey, events: [Event]
   }
 }
 
+// Until an answer is taken, it doesn't matter by what steps a completion's selection was reached.
+// It's that completion if the same part is selected, and otherwise a preview.
+pub fn move_in_completion(edit box: ComboBox<Text>, events: [Event]) {
+  proved require box.is_valid()
+  require box.showing == :completion
+  claim goes_by_selection(box, old box)
+
+  for event in events {
+    invariant box.is_valid() and goes_by_selection(box, old box)
+
+    is_move_or_wait = match event {
+      :key(:left | :right | :home | :end) | :select(_, _) | :report(_, _, _) => true
+      :open | :load_more(_) | :poll(_) | :failure(_) => true
+      :key(:up | :down | :escape | :enter | :tab) | :answer(_, _) => false
+      :close | :leave | :choose(_) | :accept(_) | :reset(_) => false
+    }
+
+    if is_move_or_wait { handle(edit box, event) }
+  }
+}
+
+spec fn goes_by_selection(box: ComboBox<Text>, completed: ComboBox<Text>) -> Bool {
+  if is_echo(completed.field, box.field) {
+    box.differs_only_in_requests(completed)
+  } else {
+    box.showing == :preview
+  }
+}
+
 // While the user waits after a key, no group is asked twice, however many empty pages it has.
 pub fn press_then_wait(edit box: ComboBox<Text>, key: Key, events: [Event]) -> List<Request> {
   proved require box.is_valid()

@@ -14,6 +14,8 @@ pub data Model {
   highlight: OptionKey? = none,
   // The option that results took away during this preview.
   dropped: OptionKey? = none,
+  // The completion that this preview was before the caret moved, until an answer is taken.
+  moved_from: Field? = none,
   is_open: Bool = false,
   accepted: Accepted<Text>? = none,
   was_typing: Bool = false,
@@ -63,6 +65,7 @@ fn Model.show_typed(edit self) {
   @showing = :typed
   @highlight = none
   @dropped = none
+  @moved_from = none
 }
 
 pub fn Model.apply(edit self, change: Edit, now: MonotonicTime) {
@@ -142,6 +145,7 @@ fn Model.complete_with_best(edit self, followed: OptionKey?) {
 
 pub fn Model.receive(edit self, sent: Sent, batch: Batch<Text>) -> Bool {
   if not @ledger.deliver(sent, batch) { return false }
+  @moved_from = none
   followed = @highlight else @dropped
   kept = if @option(followed) is none { none } else { followed }
   if @showing != :preview { @show_typed() } else if kept is none { @dropped = followed }
@@ -186,6 +190,15 @@ pub fn Model.select(edit self, anchor: Int, caret: Int) -> Bool {
 
 fn Model.move_caret(edit self, moved: Field) {
   if moved == @field or (@showing == :completion and parts(moved) == parts(@field)) { return }
+  if @moved_from is some(completed) and parts(moved) == parts(completed) {
+    @field = completed
+    @showing = :completion
+    @was_typing = true
+    @moved_from = none
+    return
+  }
+
+  if @showing == :completion { @moved_from = @field }
   if @showing == :typed { @typed = moved } else { @showing = :preview }
   @field = moved
   @was_typing = false
