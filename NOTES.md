@@ -40,9 +40,10 @@
 - Once a match has completed the text, results pick only a match until the next edit. While none is listed, the field is the typed text, with nothing highlighted.
 - Editing a preview or a completion makes what's left of it the typed text. Moving the caret in one doesn't, so Escape still undoes it.
 - If results drop a completion's option, the completion is withdrawn, and the new list may supply another. But a completion in which the caret has moved is a preview.
+- If a later caret move of any kind puts back that completion's selection, in either direction, it's that completion again, as though the caret had never moved. For a match, that's the caret at the end. It stays a preview if the box has taken an answer in between, but a refused answer or a failure doesn't count. A preview made by Up or Down never becomes a completion.
 - If results drop a previewed option, its text stays in the field with nothing highlighted. Unless the box is strict, Enter or Tab then accepts that as free text. The arrows start from the typed text's place. Any later results that list it, on any page and even if stale, highlight it again without touching the field.
 - If results rename the previewed option, the field keeps the old text, and Enter or Tab accepts the option as it's now listed.
-- A preview ends, and its option is forgotten, on an edit, Up, Down, Escape, closing, leaving, accepting or a reset. Caret moves, a widget's echo and requests don't end it.
+- A preview ends, and its option is forgotten, on an edit, Up, Down, Escape, closing, leaving, accepting or a reset. A widget's echo and requests don't end it, and a caret move only does by restoring a completion.
 - An edit that changes neither the text nor what's selected is ignored, even if it reverses the selection, as a widget's echo may.
 - A widget's edit that leaves the text as it was only moves the caret, unless the widget says that the selected text was typed, pasted or composed again.
 - Backspace, Delete, Left and Right work on whole characters, as a person sees them. If a widget puts the caret inside one, they take the part on their own side.

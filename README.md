@@ -59,6 +59,7 @@ After each event, draw `field` and `rows()`, and set your timer by `next_poll_in
 
 - Offsets count UTF-8 bytes, so convert a browser's UTF-16 ones. They can't be inside a code point, but a widget may put one between a letter and its accent.
 - A widget may report back the text that you've just given it. But drop a report that comes after the box has moved on to other text, since it can't be told from an edit.
+- Moving the caret in a completion makes it a preview, which `leave` accepts. Putting its selection back, in either direction, makes it that completion again, so a widget may echo "pa[ris]" as "paris|" and then the selection. For a match, that selection is the caret at the end. **If the box takes an answer between those steps, it stays a preview,** so pass on both before your next `receive`. And give the first one `:other` as its cause, since with `:typing`, `:pasting` or `:composing` it's an edit.
 - Some on-screen keyboards report a deletion as typing. The box sees through that, unless the deletion leaves just one character of the selection. From "par[is]", with "is" selected, to "pari" looks the same as typing "i", so it's completed again.
 - A press in the popup isn't leaving. A browser takes the focus before it reports the click, so keep the focus in the field, or don't call `leave` then. It could accept another option, and `choose` would find the clicked one gone.
 - An option is known by its group and its `id`, so keep ids the same from one query to the next.
@@ -92,7 +93,7 @@ With no such group, the rejection is `:no_match`. Text below `min_length` is rej
 ## What's proved
 These hold for any order of events. The proofs are checked for sample types of value, and not for yours. They assume the claims of std and unicode. proved.stet has the rules that span several calls.
 
-A *preview* is an option's text that Up or Down has put in the field, or a completion in which the caret has moved. An *echo* is a widget's report of the text and selection that it was just given. A group *wants* a request that `poll` has yet to return, and then *awaits* its answer.
+A *preview* is an option's text that Up or Down has put in the field, or a completion in which the caret has moved, until a later move restores it. An *echo* is a widget's report of the text and selection that it was just given. A group *wants* a request that `poll` has yet to return, and then *awaits* its answer.
 
 Two limits apply throughout. The rules about a match rely on the code that compares texts, which is only tested. And the rules on what results leave alone have one exception: when an answer makes a strict box's check accept, that replaces the text, closes the popup and forgets the options, as a click does.
 
@@ -106,7 +107,8 @@ Two limits apply throughout. The rules about a match rely on the code that compa
 **The highlight and the field**
 - Late results never move the highlight off an option that is still listed, and the highlight is never on one that isn't.
 - For as long as an option is previewed, it's highlighted whenever it's listed, however often results drop it, and no other option is.
-- An edit, Escape, closing, leaving, accepting and a reset end a preview. Caret moves, echoes, requests and results don't.
+- An edit, Escape, closing, leaving, accepting and a reset end a preview. Echoes, requests and results don't, and a caret move only does by restoring a completion.
+- After any caret moves, requests and failures in a completion, it's that completion exactly as it was if the same part is selected, and otherwise a preview. A preview never becomes a completion if Up or Down made it, or once it has seen an answer taken.
 - Outside a preview, results only give an option the highlight by completing the text with it.
 - `poll`, `load_more` and `report_failure` never change the field, the highlight, the options or the accepted value.
 - After Up or Down, the field shows the highlighted option's text, or the typed text if none is highlighted.
@@ -151,7 +153,6 @@ Two limits apply throughout. The rules about a match rely on the code that compa
 - That an older query's options stay listed as you type.
 - That the first of several matches wins if none of them was highlighted. That's proved of the function that picks, but not of the box's use of it.
 - Where the arrows and the caret go, how much one Backspace or Delete removes, and when the popup opens.
-- That moving the caret in a completion makes it a preview.
 - Which texts match, and that the option that a check accepts is the only match of the first group that decides. The second is proved of the function that decides, but not of the box's use of it.
 - Whether Enter and Tab are handled or ignored in a strict box, and what they do to the popup.
 - The order of the rows, that none is drawn twice, the headings, and that a `loading` or `more` row is there when it should be.

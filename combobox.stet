@@ -77,7 +77,8 @@ pub type ComboBox<T: Owned> {
   pub readonly rejection: Rejection? = none,
   // The option that the preview is of. Unlike the highlight, it's kept while it isn't listed.
   previewed: OptionKey? = none,
-  // Whether the user's last action was to type at the end of the text.
+  // Whether the user's last action was to type at the end of the text. Moving the caret in a
+  // completion can be undone, so it only counts as an action once an answer has been taken.
   may_complete: Bool = false,
   // Whether a match has completed the text since the last edit.
   has_matched: Bool = false,
@@ -187,10 +188,12 @@ pub fn ComboBox.apply(edit self, change: Edit, now: MonotonicTime) {
 
   claim if is_echo(old @field, expected) {
     identical(self, old self)
-  } else if is_caret_move(old @field, change) {
-    @field == expected and @is_done_completing()
-  } else {
+  } else if not is_caret_move(old @field, change) {
     @typed == expected
+  } else if (old self).holds_completion() {
+    if @showing == :completion { is_echo(expected, @field) } else { @field == expected }
+  } else {
+    @field == expected and @is_done_completing()
   }
 
   // Text that the user didn't enter never counts as typed, and doesn't open the popup.
@@ -201,10 +204,11 @@ pub fn ComboBox.apply(edit self, change: Edit, now: MonotonicTime) {
       and if old @showing != :typed { @typed == old @typed }
   }
 
-  // An edit ends a preview, and an echo or a move of the caret doesn't.
+  // An edit ends a preview. An echo or a move of the caret doesn't, unless it restores a
+  // completion.
   claim if (old self).is_valid() and old @previewed is some(key) {
     if is_echo(old @field, expected) or is_caret_move(old @field, change) {
-      @is_previewing(key)
+      @is_previewing(key) or ((old self).holds_completion() and @showing == :completion)
     } else {
       @showing != :preview
     }
@@ -223,7 +227,10 @@ pub fn ComboBox.apply(edit self, change: Edit, now: MonotonicTime) {
     == (old @is_checking and (is_echo(old @field, expected) or is_caret_move(old @field, change)))
 
   // Deleting text never triggers completion, whatever the edit calls itself.
-  claim if not is_echo(old @field, expected) and is_deletion(old @field, change) {
+  spec moves_in_completion = (old self).holds_completion() and is_caret_move(old @field, change)
+  claim if not is_echo(old @field, expected)
+      and not moves_in_completion
+      and is_deletion(old @field, change) {
     @field == expected and @is_done_completing()
   }
 
@@ -299,6 +306,9 @@ pub fn ComboBox.press(edit self, key: Key) -> Outcome {
   claim if key is :up | :down and (old self).is_valid() {
     if @highlight is some(shown) { @previews(shown) } else { @field == @typed }
   }
+
+  // Their preview never becomes a completion.
+  claim if key is :up | :down and (old self).is_valid() { @is_done_completing() }
 
   // They reach the pages of a group that has no option for them to land on.
   claim if key is :up | :down and @is_open { @has_paged_empty_groups(old self) }
@@ -577,7 +587,7 @@ pub fn ComboBox.receive(edit self, request: Request, take batch: Batch<T>) -> Bo
   }
 
   claim if (old self).is_valid() and old @showing == :preview {
-    @field == old @field and @showing == :preview
+    @field == old @field and @showing == :preview and if result { @is_done_completing() }
   }
 
   // Once completion has stopped, as it does after a deletion, they can't touch the field at all.
@@ -746,6 +756,9 @@ fn ComboBox.show_typed(edit self) {
 fn ComboBox.follow_highlight(edit self) {
   if @previewed is some(key) {
     @highlight = if @find(key) is none { none } else { key }
+
+    // If this preview was a completion, the new list may not bear that out, so there's no way back.
+    @may_complete = false
     return
   }
 
@@ -784,14 +797,24 @@ fn ComboBox.complete_with(edit self, key: OptionKey) {
 }
 
 // Moving the caret isn't typing, so it turns a completion into a preview that Escape can undo.
+// Putting the selection back makes it that completion again.
 fn ComboBox.move_caret(edit self, take moved: Field) {
-  // Text widgets echo each selection that they're given, and may lose its direction.
-  if @showing == :completion and moved.looks_like(@field) { return }
   if moved == @field { return }
-  if @showing == :completion { @previewed = @highlight }
-  if @showing == :typed { @typed = moved } else { @showing = :preview }
   @field = moved
-  @may_complete = false
+  if @showing == :typed {
+    @typed = @field
+    @may_complete = false
+  } else if @may_complete
+      and @field.start() == @typed.text.size
+      and @field.end() == @field.text.size {
+    // Text widgets may echo a selection in several steps, and may lose its direction.
+    @field = Field { text: @field.text, anchor: @field.start(), caret: @field.end() }
+    @showing = :completion
+    @previewed = none
+  } else if @showing == :completion {
+    @showing = :preview
+    @previewed = @highlight
+  }
 }
 
 // The typed text lies between the last option and the first.
@@ -930,26 +953,37 @@ spec fn ComboBox.is_consistent(self) -> Bool {
     and (if @showing != :preview { @previewed is none })
     and match @showing {
       :typed => @field == @typed
-      :completion => @may_complete
-        and @highlight is some(key)
-        and @selects_only_added_text()
-        and @ends_like(key)
-        and if @field.text.size == @typed.text.size { @has_matched }
-      :preview => not @may_complete and @previewed is some(key) and @highlights_if_listed(key)
+      :completion => @may_complete and @has_completed_text() and @selects_only_added_text()
+      :preview => @previewed is some(key)
+        and @highlights_if_listed(key)
+        and if @may_complete { @has_completed_text() }
     }
 }
 
 spec fn ComboBox.selects_only_added_text(self) -> Bool {
-  @field.text.starts_with(@typed.text)
-    and @field.anchor == @typed.text.size
-    and @field.caret == @field.text.size
+  @field.anchor == @typed.text.size and @field.caret == @field.text.size
 }
 
-// What a completion adds is the end of this option's text.
-spec fn ComboBox.ends_like(self, key: OptionKey) -> Bool {
-  key.group < @groups.size and any option in @groups[key.group].suggestions {
-    option.id == key.id and option.text.ends_with(@field.text[@field.anchor..])
-  }
+// The field has the typed text, and then the end of the highlighted option's text.
+spec fn ComboBox.has_completed_text(self) -> Bool {
+  @field.text.starts_with(@typed.text)
+    and @field.text.is_boundary(@typed.text.size)
+    and (if @field.text.size == @typed.text.size { @has_matched })
+    and @highlight is some(key)
+    and key.group < @groups.size
+    and any option in @groups[key.group].suggestions {
+      option.id == key.id and option.text.ends_with(@field.text[@typed.text.size..])
+    }
+}
+
+// The field shows a completion, or a preview that a move of the caret could turn back into one.
+pub spec fn ComboBox.holds_completion(self) -> Bool {
+  @showing == :completion or (@showing == :preview and @may_complete)
+}
+
+// This selection is that of the completion that the field holds.
+pub spec fn ComboBox.is_restored_by(self, moved: Field) -> Bool {
+  @holds_completion() and moved.start() == @typed.text.size and moved.end() == @field.text.size
 }
 
 // A match is highlighted, and nothing is added to the typed text or selected.
@@ -1172,6 +1206,16 @@ pub spec fn ComboBox.differs_only_in_requests(self, earlier: ComboBox<T>) -> Boo
   identical(self, ComboBox { ..earlier, groups: @groups, burst: @burst })
     and @groups.size == earlier.groups.size
     and every index, group in earlier.groups { @groups[index].differs_only_in_requests(group) }
+}
+
+// Apart from requests, all that differs is the selection, and whether that makes this a preview.
+pub spec fn ComboBox.differs_only_in_selection(self, earlier: ComboBox<T>) -> Bool {
+  @field.text == earlier.field.text and @differs_only_in_requests(ComboBox {
+    ..earlier,
+    field: @field,
+    showing: @showing,
+    previewed: @previewed,
+  })
 }
 
 // An option's row has that option's text and value, and any other row names a group that it's true

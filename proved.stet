@@ -128,7 +128,8 @@ spec fn delivers(
     and is_among(suggestion, batch.suggestions)
 }
 
-// After a deletion, nothing is completed until the next edit, whatever results arrive.
+// After a deletion, nothing is completed until the next edit, whatever results arrive. But a report
+// that only moves the caret in a completion has deleted nothing, whatever it calls itself.
 pub fn delete_then_handle(
   edit box: ComboBox<Text>,
   deletion: Edit,
@@ -136,19 +137,22 @@ pub fn delete_then_handle(
   events: [Event],
 ) {
   proved require box.is_valid() and is_deletion(box.field, deletion)
-  claim if box.showing == :completion { is_echo(old box.field, (old box.field).edited(deletion)) }
+  spec keeps_completion = (old box).holds_completion() and is_caret_move(old box.field, deletion)
+  claim if box.showing == :completion {
+    is_echo(old box.field, (old box.field).edited(deletion)) or keeps_completion
+  }
 
   if box.field.edited(deletion).looks_like(box.field) { return }
   box.apply(deletion, now)
   for event in events {
-    invariant box.is_valid() and box.is_done_completing()
+    invariant box.is_valid() and (keeps_completion or box.is_done_completing())
 
     handle(edit box, event)
   }
 }
 
 // While the user then waits, the field stays exactly as the deletion left it. But a report that
-// only moves the caret has deleted nothing, so it lets a check go on.
+// only moves the caret has deleted nothing, so it lets a check or a completion go on.
 pub fn delete_then_wait(
   edit box: ComboBox<Text>,
   deletion: Edit,
@@ -158,13 +162,16 @@ pub fn delete_then_wait(
   proved require box.is_valid() and is_deletion(box.field, deletion)
   spec left = (old box.field).edited(deletion)
   spec keeps_check = old box.is_checking and is_caret_move(old box.field, deletion)
-  claim is_echo(old box.field, left) or keeps_check or box.field == left
+  spec restores_completion =
+    is_caret_move(old box.field, deletion) and (old box).is_restored_by(left)
+  claim is_echo(old box.field, left) or keeps_check or restores_completion or box.field == left
 
   if box.field.edited(deletion).looks_like(box.field) { return }
   box.apply(deletion, now)
   for event in events {
-    invariant box.is_valid() and box.is_done_completing()
-    invariant keeps_check or (box.field == left and not box.is_checking)
+    invariant box.is_valid()
+    invariant restores_completion or box.is_done_completing() or box.showing == :preview
+    invariant keeps_check or restores_completion or (box.field == left and not box.is_checking)
 
     if event is :load_more(_) | :poll(_) | :answer(_, _) | :failure(_) { handle(edit box, event) }
   }
@@ -214,13 +221,16 @@ pub fn match_then_receive(
 }
 
 // For as long as an option is previewed, it's highlighted whenever it's listed, and no other is.
+// Moving the caret only ends a preview that was a completion, by restoring that.
 pub fn stay_in_preview(edit box: ComboBox<Text>, key: OptionKey, events: [Event]) {
   proved require box.is_valid()
   require box.showing == :preview, box.highlight == key
   claim box.highlights_if_listed(key)
+  claim box.is_previewing(key) or ((old box).holds_completion() and box.showing == :completion)
 
   for event in events {
     invariant box.is_valid() and box.is_previewing(key)
+    invariant if box.holds_completion() { (old box).holds_completion() }
 
     ends_preview = match event {
       :key(:up | :down | :escape | :enter | :tab) | :close | :leave | :accept(_) | :reset(_) => true
@@ -230,6 +240,7 @@ pub fn stay_in_preview(edit box: ComboBox<Text>, key: OptionKey, events: [Event]
     }
 
     if not ends_preview { handle(edit box, event) }
+    if box.showing == :completion { return }
   }
 }
 
@@ -241,7 +252,8 @@ pub fn move_in_completion(edit box: ComboBox<Text>, events: [Event]) {
   claim goes_by_selection(box, old box)
 
   for event in events {
-    invariant box.is_valid() and goes_by_selection(box, old box)
+    invariant box.is_valid() and box.differs_only_in_selection(old box)
+    invariant box.showing == if is_echo(old box.field, box.field) { :completion } else { :preview }
 
     is_move_or_wait = match event {
       :key(:left | :right | :home | :end) | :select(_, _) | :report(_, _, _) => true
