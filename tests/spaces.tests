@@ -1,5 +1,5 @@
 // A check ignores white space at both ends of a text, and nothing else does.
-import ../combobox { Options }
+import ../combobox { Batch, Options, Suggestion }
 import ./driver { Driver }
 
 // Pastes the text into a strict box, leaves, and answers with these options.
@@ -60,4 +60,44 @@ test "completion counts every space, even where a check then doesn't" {
   expect driver.field() == "pen [holder]"
   driver.box.leave()
   expect driver.status() == "accepted <Pen>"
+}
+
+// Every character that Unicode lists as White_Space.
+const white_space = "\t\n\u{b}\u{c}\r \u{85}\u{a0}\u{1680}\u{2000}\u{2001}\u{2002}\u{2003}\u{2004}"
+  + "\u{2005}\u{2006}\u{2007}\u{2008}\u{2009}\u{200a}\u{2028}\u{2029}\u{202f}\u{205f}\u{3000}"
+
+fn spaces(picks: [u8]) -> Text {
+  all: List<Text> = white_space.chars.map(space => "{space}")
+  picks.map(pick => all[Int(pick) % all.size]).join("")
+}
+
+// Two spellings have the same number if a check should take them for the same name.
+table Spelling | text: Str     | name: Int {
+  pen          | "pen"         | 0
+  capital_pen  | "PEN"         | 0
+  holder       | "pen holder"  | 1
+  wide_holder  | "pen  holder" | 2
+  cafe         | "café"        | 3
+  split_cafe   | "Cafe\u{301}" | 3
+}
+
+data Padded { before: List<u8>, spelling: Spelling, after: List<u8> }
+
+fn Padded.text(self) -> Text { spaces(@before) + @spelling.text + spaces(@after) }
+
+test "a check goes by the names, whatever space is around them" (typed: Padded, all: List<Padded>) {
+  listed = all.first_items(5)
+  ids = List.filled_by(listed.size, at => at)
+  expected = match ids.filter(id => listed[id].spelling.name == typed.spelling.name) {
+    [] => "no_match"
+    [only] => "accepted <{only}>"
+    else => "ambiguous"
+  }
+
+  var driver = Driver.strict(typed.text())
+  driver.box.leave()
+  suggestions =
+    ids.map(id => Suggestion<Text> { id: "{id}", text: listed[id].text(), value: "<{id}>" })
+  expect driver.box.receive(driver.wait(0s)[0], Batch { suggestions })
+  expect driver.status() == expected
 }
