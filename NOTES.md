@@ -15,7 +15,7 @@
 9. For as long as I'm previewing an option, it's highlighted whenever it's listed, and no other option is.
 10. An arrow asks for at most one page of each group, and an empty page never asks for another by itself.
 11. Nothing that I do in a strict box accepts free text.
-12. A check accepts only an option that was sent for the current query and matches my text, and never once it's cancelled or has rejected.
+12. A check accepts only an option that was sent for the current query and matches my text, apart from white space at the ends, and never once it's cancelled or has rejected.
 13. A box never has two of these at once: a waiting check, a rejection, an accepted value.
 14. Right after I type the last letter of a listed option's name, no longer option completes my text.
 15. Preferring a match never changes what I typed or the order of the rows, and accepts nothing by itself.
@@ -64,6 +64,8 @@
   - They start a check. Enter opens the popup and is handled, and Tab closes it and is ignored, but either says so if the check accepts at once.
 - Leaving, if it accepts no preview, treats the typed text as Tab would outside a preview, even if it left one whose option was dropped.
 - When a check starts, whatever is unsent or has failed is due at once, even a later page that was wanted before. Nothing awaited is sent twice, and the check itself wants no further page. Completion stops until the next edit.
+- A check ignores any Unicode white space at both ends of the typed text and of each option's text. Options that then read the same in one group are ambiguous, even if one has exactly the typed spaces. The accepted option keeps its own.
+- Text that's all white space isn't empty. It's checked, and only matches a blank option.
 - In a check, stale options never count as matches.
 - At its start, and after each answer or failure, a check goes by the first group that is loading on any page (it waits), has failed (lookup failed), lists one match (accepted, as if clicked) or lists several (ambiguous). With no such group, the text is rejected as no match.
 - An edit, Up, Down, Escape, closing an open popup, accepting or a reset cancels a check, with no verdict. That Escape is handled, even with the popup closed. Caret moves, a widget's echo, an edit that's ignored, opening and `load_more` don't cancel it. Another Enter, Tab or leaving starts it again.

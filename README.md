@@ -81,11 +81,13 @@ With `is_strict: true`, the user can only accept a real option, though your prog
 |-|-|
 | is loading, on any page | waits |
 | has failed | rejects the text as `:lookup_failed` |
-| lists one option whose whole text is the typed text, ignoring case | accepts that option, as if clicked |
+| lists one option whose whole text is the typed text, ignoring case and white space at both ends of each | accepts that option, as if clicked |
 | lists several | rejects the text as `:ambiguous` |
 
 With no such group, the rejection is `:no_match`. Text below `min_length` is rejected as `:too_short`, and empty or accepted text is left alone. An edit, Up, Down, Escape, closing an open popup, accepting or `reset` cancels a check. `close()` changes nothing if the popup is closed already, so your toolkit may call it after `leave()`. NOTES.md has the details.
 
+- A check ignores any Unicode white space at the ends, including a newline and a no-break space. So "Pen" and "Pen " in one group are ambiguous. The typed text, the query, `min_length` and completion count every space, so your source may have to trim the query.
+- A check still tells apart spaces inside the text, straight and curly apostrophes, ß and SS, and Turkish İ and i.
 - **A check fetches no further page.** It misses a match, or a second one, on a page that hasn't been asked for. So have your source put exact matches first.
 - Keep polling and answering after the popup closes or the focus leaves, and read `accepted` and `rejection` after `receive` and `report_failure` too.
 - A check has no time limit of its own. Call `report_failure` when a request times out.
@@ -95,7 +97,7 @@ These hold for any order of events. The proofs are checked for sample types of v
 
 A *preview* is an option's text that Up or Down has put in the field, or a completion in which the caret has moved, until a later move restores it. An *echo* is a widget's report of the text and selection that it was just given. A group *wants* a request that `poll` has yet to return, and then *awaits* its answer.
 
-Two limits apply throughout. The rules about a match rely on the code that compares texts, which is only tested. And the rules on what results leave alone have one exception: when an answer makes a strict box's check accept, that replaces the text, closes the popup and forgets the options, as a click does.
+Two limits apply throughout. The rules about a match rely on the code that trims and compares texts, which is only tested. And the rules on what results leave alone have one exception: when an answer makes a strict box's check accept, that replaces the text, closes the popup and forgets the options, as a click does.
 
 **Results**
 - Within a group, results for an older query never replace newer ones. Any change to the typed text starts a newer query.
@@ -131,7 +133,7 @@ Two limits apply throughout. The rules about a match rely on the code that compa
 
 **A strict box**
 - No call but `accept` gives a strict box free text. A box that isn't strict never checks or rejects.
-- A check accepts only a match that was sent for the current query. Enter or Tab on a highlighted option runs no check, so it can accept a stale option, or one of several matches.
+- A check accepts only an option that was sent for the current query, and that matches apart from white space at the ends. Enter or Tab on a highlighted option runs no check, so it can accept a stale option, or one of several matches.
 - Only `press` and `leave` start a check. Once one is cancelled or has rejected, nothing is accepted until Enter, Tab, `leave`, `choose` or `accept`.
 - A box never has two of these at once: a waiting check, a rejection, an accepted value.
 - A check waits only while the table above says so, and each of its rejections is the one that the table gives.

@@ -12,7 +12,7 @@ import ./completion { is_match, lists_match, names_match }
 import ./field as fields
 import ./group as groups { Group, is_among, without_repeats }
 import ./navigation
-import ./verdict { is_verdict }
+import ./verdict { is_trimmed_match, is_verdict }
 
 pub type Field = fields.Field
 pub type Edit = fields.Edit
@@ -601,7 +601,7 @@ pub fn ComboBox.receive(edit self, request: Request, take batch: Batch<T>) -> Bo
   claim if (old self).is_valid() and @passed_check(old self) {
     not @is_open
       and @accepted is some(:option(option))
-      and is_match(old @typed.text, option.text)
+      and is_trimmed_match(old @typed.text, option.text)
       and ((old self).lists_as_current(option)
         or ((old self).is_current(request) and is_among(option, old batch.suggestions)))
   }
@@ -1076,7 +1076,7 @@ spec fn ComboBox.has_insisted(self, earlier: ComboBox<T>) -> Bool {
       and not @is_checking
       and @rejection == if earlier.has_text_to_judge() { :too_short } else { earlier.rejection }
   } else if @accepted is some(:option(option)) {
-    is_match(earlier.typed.text, option.text)
+    is_trimmed_match(earlier.typed.text, option.text)
       and earlier.lists_as_current(option)
       and @has_started_over(earlier)
   } else {

@@ -2,6 +2,7 @@
 
 must only panic explicitly
 
+import unicode
 import ./completion { is_match }
 import ./group { Group, OptionKey }
 
@@ -15,6 +16,7 @@ internal type Verdict = wait | accept(OptionKey) | reject(Rejection)
 internal fn decide<T: Owned>(typed: Str, groups: [Group<T>]) -> Verdict {
   claim is_verdict(result, typed, groups)
 
+  name = unicode.trim(typed)
   for index, group in groups {
     match group.status {
       :wanted | :waiting => return :wait
@@ -23,8 +25,8 @@ internal fn decide<T: Owned>(typed: Str, groups: [Group<T>]) -> Verdict {
     }
 
     options = group.suggestions
-    first = options.find_where(option => is_match(typed, option.text)) else continue
-    if options[first + 1..].any(option => is_match(typed, option.text)) {
+    first = options.find_where(option => is_match(name, unicode.trim(option.text))) else continue
+    if options[first + 1..].any(option => is_match(name, unicode.trim(option.text))) {
       return :reject(:ambiguous)
     }
 
@@ -54,12 +56,17 @@ internal spec fn is_verdict<T: Owned>(verdict: Verdict, typed: Str, groups: [Gro
   }
 }
 
+// Unlike completion, a check ignores white space at both ends of both texts.
+internal spec fn is_trimmed_match(typed: Str, option: Str) -> Bool {
+  is_match(unicode.trim(typed), unicode.trim(option))
+}
+
 // Each group before this position has answered, and lists no match.
 spec fn passes_over<T: Owned>(typed: Str, groups: [Group<T>], end: Int) -> Bool {
   every index, group in groups {
     if index < end {
       group.status == :answered
-        and every option in group.suggestions { not is_match(typed, option.text) }
+        and every option in group.suggestions { not is_trimmed_match(typed, option.text) }
     }
   }
 }
@@ -67,13 +74,14 @@ spec fn passes_over<T: Owned>(typed: Str, groups: [Group<T>], end: Int) -> Bool 
 spec fn has_only_match<T: Owned>(typed: Str, group: Group<T>, id: Str) -> Bool {
   group.status == :answered and any at, option in group.suggestions {
     option.id == id
-      and is_match(typed, option.text)
-      and every i, other in group.suggestions { i == at or not is_match(typed, other.text) }
+      and is_trimmed_match(typed, option.text)
+      and every i, other in group.suggestions { i == at or not is_trimmed_match(typed, other.text) }
   }
 }
 
 spec fn has_two_matches<T: Owned>(typed: Str, group: Group<T>) -> Bool {
   group.status == :answered and any i, a in group.suggestions {
-    is_match(typed, a.text) and any j, b in group.suggestions { i != j and is_match(typed, b.text) }
+    is_trimmed_match(typed, a.text)
+      and any j, b in group.suggestions { i != j and is_trimmed_match(typed, b.text) }
   }
 }

@@ -272,10 +272,16 @@ fn Model.press_strictly(edit self, key: Key) -> Outcome {
   if key == :enter { :handled } else { :ignored }
 }
 
+// How a check reads a text.
+fn name_in(text: Str) -> List<Text> {
+  plain(characters(unicode.trim_where(text, char => char.is_space())))
+}
+
 // Goes through the groups for a check that's waiting.
 fn Model.judge(edit self) {
   if not @is_checking { return }
-  matches = @matches()
+  name = name_in(@typed.text)
+  matches = @ledger.listed().filter(option => name_in(option.suggestion.text) == name)
   for group in @ledger.groups() {
     if @ledger.footer(group) == "loading" { return }
     if @ledger.has_failed(group) { return @end_check(:lookup_failed) }

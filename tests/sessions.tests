@@ -17,6 +17,7 @@ table Letter   | text: Str {
   e_and_accent | "E\u{301}"
   accent       | "\u{301}"
   flag         | "🇳🇴"
+  space        | " "
 }
 
 table Word     | text: Str {
@@ -31,10 +32,12 @@ table Word     | text: Str {
   e_acute      | "Éab"
   e_and_accent | "e\u{301}a"
   flags        | "🇳🇴🇳🇴a"
+  a_and_space  | "a "
+  padded_ab    | "\u{a0}Ab\n"
 }
 
 // An id has nothing to do with its text, so options get renamed, and two can read the same.
-type Id = Int where 0 <= it <= 10
+type Id = Int where 0 <= it <= 12
 data Found { id: Id, word: Word }
 
 // What a text widget did by itself. It may report any cause for it.
