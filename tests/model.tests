@@ -40,15 +40,25 @@ fn parts(field: Field) -> (Text, Text, Text) {
   (field.text[..start], field.text[start..end], field.text[end..])
 }
 
-fn without_last(text: Str) -> Text { text[..text.size - (characters(text).last() else "").size] }
-fn without_first(text: Str) -> Text { text[(characters(text).first() else "").size..] }
+// Returns the characters on each side of the caret, without any that it's in or next to.
+fn away_from_caret(field: Field) -> (Text, Text) {
+  var head = "", tail = "", at = 0
+  for character in characters(field.text) {
+    if at + character.size < field.caret { head += character }
+    if at > field.caret { tail += character }
+    at += character.size
+  }
+
+  (head, tail)
+}
 
 pub fn after_edit(field: Field, change: Edit) -> Field {
   (head, selected, tail) = parts(field)
+  (far_head, far_tail) = away_from_caret(field)
   match change {
     :insert(text) | :paste(text) => caret_between(head + text, tail)
-    :backspace => caret_between(if selected.is_empty() { without_last(head) } else { head }, tail)
-    :delete => caret_between(head, if selected.is_empty() { without_first(tail) } else { tail })
+    :backspace => caret_between(if selected.is_empty() { far_head } else { head }, tail)
+    :delete => caret_between(head, if selected.is_empty() { far_tail } else { tail })
     :native(reported, _) => reported
   }
 }
@@ -162,6 +172,7 @@ pub fn Model.time_out(edit self, sent: Sent) {
 
 pub fn Model.press(edit self, key: Key) -> Outcome {
   (head, selected, tail) = parts(@field)
+  (far_head, far_tail) = away_from_caret(@field)
   has_selection = not selected.is_empty()
   caret = match key {
     :up | :down => return @press_arrow(key)
@@ -172,8 +183,8 @@ pub fn Model.press(edit self, key: Key) -> Outcome {
       @close()
       return if had_effect { :handled } else { :ignored }
     }
-    :left => if has_selection { head.size } else { without_last(head).size }
-    :right => @field.text.size - if has_selection { tail.size } else { without_first(tail).size }
+    :left => if has_selection { head.size } else { far_head.size }
+    :right => @field.text.size - if has_selection { tail.size } else { far_tail.size }
     :home => 0
     :end => @field.text.size
   }
