@@ -21,6 +21,7 @@
 15. Preferring a match never changes what I typed or the order of the rows, and accepts nothing by itself.
 16. Once a match has completed my text, results never hand the highlight to a longer option before my next edit, unless I'm previewing that option (rule 9).
 17. Right after I leave a strict box, its text is empty, accepted, rejected or being checked.
+18. With nothing selected, Backspace, Delete, Left and Right stop at the nearest edge of a character on their own side, as I see the whole text.
 
 ## Other rules that a user would notice
 - "Ask for more" means both sending a query and fetching its next page.
@@ -46,7 +47,6 @@
 - A preview ends, and its option is forgotten, on an edit, Up, Down, Escape, closing, leaving, accepting or a reset. A widget's echo and requests don't end it, and a caret move only does by restoring a completion.
 - An edit that changes neither the text nor what's selected is ignored, even if it reverses the selection, as a widget's echo may.
 - A widget's edit that leaves the text as it was only moves the caret, unless the widget says that the selected text was typed, pasted or composed again.
-- Backspace, Delete, Left and Right work on whole characters, as a person sees them. If a widget puts the caret inside one, they take the part on their own side.
 - The arrows go from the last option to the typed text, and then to the first. Reaching a group's last option fetches its next page, and Down waits for that page at the bottom of the popup.
 - Each Up or Down, even one that opens the popup, wants the next page of every group that has a `more` row and no options. That's due at once, and the highlight doesn't wait for it.
 - Escape also closes the popup.

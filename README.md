@@ -57,7 +57,7 @@ After each event, draw `field` and `rows()`, and set your timer by `next_poll_in
 
 `ComboBox<T>.new(Options { … })` sets the titles of the `groups` (one, untitled), the `min_length` of a query (1), the `delay` after an edit (150 ms), the `max_delay` while typing goes on (600 ms), `completes_inline` (true), and `is_strict` (false).
 
-- Offsets count UTF-8 bytes, so convert a browser's UTF-16 ones. They can't be inside a code point, but a widget may put one between a letter and its accent.
+- Offsets count UTF-8 bytes, so convert a browser's UTF-16 ones. They can't be inside a code point, but a widget may put one inside a character, such as between a letter and its accent. Backspace, Delete, Left and Right then stop at that character's edge on their own side.
 - A widget may report back the text that you've just given it. But drop a report that comes after the box has moved on to other text, since it can't be told from an edit.
 - Moving the caret in a completion makes it a preview, which `leave` accepts. Putting its selection back, in either direction, makes it that completion again, so a widget may echo "pa[ris]" as "paris|" and then the selection. For a match, that selection is the caret at the end. **If the box takes an answer between those steps, it stays a preview,** so pass on both before your next `receive`. And give the first one `:other` as its cause, since with `:typing`, `:pasting` or `:composing` it's an edit.
 - Some on-screen keyboards report a deletion as typing. The box sees through that, unless the deletion leaves just one character of the selection. From "par[is]", with "is" selected, to "pari" looks the same as typing "i", so it's completed again.

@@ -108,4 +108,14 @@ fn Field.replaced(self, start: Size, end: Size, text: Str) -> Field {
 // The caret steps over whole graphemes, so that a letter never loses just its accent.
 fn Field.step_back(self) -> Size { unicode.grapheme_start(@text, @caret - 1) }
 
-fn Field.step_forward(self) -> Size { @caret + unicode.first_graphemes(@text[@caret..], 1).size }
+// The caret may be inside a grapheme, and where that ends depends on how it began.
+fn Field.step_forward(self) -> Size {
+  var edge = unicode.grapheme_start(@text, @caret)
+  while edge <= @caret and edge < @text.size {
+    decreases @text.size - edge
+
+    edge += unicode.first_graphemes(@text[edge..], 1).size
+  }
+
+  edge
+}
