@@ -271,6 +271,7 @@ pub fn ComboBox.apply(edit self, change: Edit, now: MonotonicTime) {
   @typed = edited
   @show_typed()
   if is_long_enough { @open() } else { @is_open = false }
+  prove if (old self).is_valid() { @is_valid() }
   @complete_with_best(was_highlighted)
 }
 

@@ -58,6 +58,8 @@ internal spec fn is_verdict<T: Owned>(verdict: Verdict, typed: Str, groups: [Gro
 
 // Unlike completion, a check ignores white space at both ends of both texts.
 internal spec fn is_trimmed_match(typed: Str, option: Str) -> Bool {
+  opaque
+
   is_match(unicode.trim(typed), unicode.trim(option))
 }
 
