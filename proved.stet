@@ -370,6 +370,7 @@ pub fn run_without_check(edit box: ComboBox<Text>, steps: [Step]) {
   claim box.accepted is none
 
   for step in steps {
+    // An answer can only accept through a check, and none of these steps starts one.
     invariant box.is_valid() and not box.is_checking and box.accepted is none
 
     match step {
