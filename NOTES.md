@@ -1,8 +1,5 @@
 # Notes
 
-## Open questions
-- Should rule 16 outrank rules 2 and 9? The ticket that added it lifts neither, so for now it doesn't, and a longer option can be highlighted after a match in two ways. If results rename the highlighted Pen to "Pen, blue", under the same id, it keeps the highlight, and the field shows "pen[, blue]". And if I preview Pencil with an arrow, and results drop it and list it again, it's highlighted again.
-
 ## Rules that must always hold
 1. Results for an older query never replace newer ones.
 2. Late results never move the highlight off an option that is still listed.
@@ -19,7 +16,7 @@
 13. A box never has two of these at once: a waiting check, a rejection, an accepted value.
 14. Right after I type the last letter of a listed option's name, no longer option completes my text.
 15. Preferring a match never changes what I typed or the order of the rows, and accepts nothing by itself.
-16. Once a match has completed my text, results never hand the highlight to a longer option before my next edit, unless I'm previewing that option (rule 9).
+16. Once a match has completed my text, results never hand the highlight to a longer option before my next edit. Rules 2 and 9 outrank this one, so a match that's renamed keeps the highlight, and an option that I'm previewing gets it back.
 17. Right after I leave a strict box, its text is empty, accepted, rejected or being checked.
 18. With nothing selected, Backspace, Delete, Left and Right stop at the nearest edge of a character on their own side, as I see the whole text.
 
