@@ -121,3 +121,15 @@ test "a box with no groups rejects at once" {
   var driver = Driver.strict("Paris", Options { groups: [] })
   expect driver.box.press(:enter) == :handled and driver.status() == "no_match"
 }
+
+test "a check waits for a lost request without limit, and nothing sends it again" {
+  var driver = Driver.strict("pen")
+  driver.press(:enter)
+  expect driver.wait(0s).size == 1
+  expect driver.wait(24h).is_empty() and driver.status() == "waiting"
+  driver.press(:escape)
+  expect driver.status() == "undecided"
+  driver.press(:enter)
+  driver.box.load_more(0)
+  expect driver.status() == "waiting" and driver.wait().is_empty()
+}

@@ -172,3 +172,17 @@ test "a widget that drops a completion's selection hasn't typed it, unless it sa
   driver.press(:escape)
   expect driver.field() == if cause is :deleting | :other { "pa|" } else { "paris|" }
 }
+
+test "completion compares whole characters, so typing part of one can switch options" {
+  var driver = Driver()
+  driver.answer(driver.ask("दि"), ["दिल्ली", "दिलशाद"])
+  expect driver.field() == "दि[ल्ली]"
+  driver.insert("ल")
+  expect driver.field() == "दिल[शाद]" and driver.box.highlight?.id == "दिलशाद"
+}
+
+test "part of an option's first character doesn't complete" {
+  var driver = Driver()
+  driver.answer(driver.ask("क"), ["किताब"])
+  expect driver.field() == "क|" and driver.box.highlight is none
+}

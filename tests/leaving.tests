@@ -96,3 +96,14 @@ test "closing the popup that Enter left open cancels its check" {
   driver.box.close()
   expect driver.status() == "undecided" and driver.wait().is_empty()
 }
+
+test "a click that's reported after leaving has accepted a preview finds its row gone" {
+  var driver = Driver()
+  driver.apply(:paste("pa"))
+  driver.answer(driver.wait()[0], ["Paris", "Parma"])
+  keys = driver.box.rows().filter_map(row => if row is :option(option) { option.key } else { none })
+  driver.press(:down)
+  driver.box.leave()
+  expect driver.accepted() == "<Paris>"
+  expect not driver.box.choose(keys[1]) and driver.accepted() == "<Paris>"
+}

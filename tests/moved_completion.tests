@@ -94,3 +94,12 @@ test "not even if it reads the same as the completion that came before it" {
   expect driver.box.select(2, 5) and driver.field() == "Pa[ris]"
   expect driver.box.showing == :preview
 }
+
+test "Left goes toward the start of the text, even if that's written from right to left" {
+  var driver = Driver()
+  driver.answer(driver.ask("חי"), ["חיפה"])
+  expect driver.box.field.anchor == 4 and driver.box.field.caret == 8
+  driver.press(:left)
+  expect driver.box.field.anchor == 4 and driver.box.field.caret == 4
+  expect driver.box.showing == :preview
+}

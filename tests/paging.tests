@@ -136,3 +136,14 @@ test "an arrow that opens the popup asks for an empty group's next page, and `op
   driver.press(each(Key.down, Key.up))
   expect driver.box.is_open and driver.wait(0s).map(request => request.page) == ["2"]
 }
+
+test "an empty `next_page` counts as another page" {
+  var driver = Driver()
+  driver.apply(:paste("p"))
+  expect driver.box.receive(driver.wait()[0], page(["Pan"], ""))
+  expect driver.popup() == "Pan (more)"
+  driver.press(:down)
+  expect driver.field() == "Pan|" and driver.box.showing == :preview
+  expect driver.box.next_poll_in(driver.now) == 0s
+  expect driver.wait(0s).map(request => request.page) == [""]
+}

@@ -74,3 +74,10 @@ test "a request for a group or a query that a box doesn't have can't be its own"
   expect driver.box.could_have_sent(own) and not driver.box.could_have_sent(other.wait()[1])
   expect not driver.box.could_have_sent(other.ask("a"))
 }
+
+test "`max_delay` also caps `delay`" {
+  var driver = Driver(Options { delay: 1s })
+  driver.insert("p")
+  expect driver.wait(599ms).is_empty()
+  expect driver.wait(1ms).map(request => request.query) == ["p"]
+}

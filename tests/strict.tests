@@ -130,3 +130,15 @@ test "Tab and leaving check the text with the popup closed" {
   driver.answer(requests[0], [listed])
   expect driver.status() == expected and not driver.box.is_open
 }
+
+test "Tab accepts the first of two matches, where leaving rejects the text as ambiguous" {
+  var driver = Driver(Options { is_strict: true })
+  found = batch_with_ids([("illinois", "Springfield"), ("missouri", "Springfield")])
+  expect driver.box.receive(driver.ask("springfield"), found)
+  if each(true, false) {
+    expect driver.box.press(:tab) == :accepted and driver.status() == "accepted <illinois>"
+  } else {
+    driver.box.leave()
+    expect driver.status() == "ambiguous"
+  }
+}
