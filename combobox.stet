@@ -7,6 +7,9 @@ pub module
 
 must only panic explicitly
 
+part box/popup
+part box/requests
+
 import unicode
 import ./completion { is_match, lists_match, names_match }
 import ./field as fields
@@ -55,9 +58,6 @@ pub fn Accepted.text(self) -> Str {
 
 // Where the field's text came from.
 pub type Showing = typed | completion | preview
-
-// The times of the first and last edits that no request has been sent for.
-data Burst { first: MonotonicTime, last: MonotonicTime }
 
 pub type ComboBox<T: Owned> {
   options: Options,
@@ -420,39 +420,6 @@ pub fn ComboBox.reset(edit self, text: Str = "") {
   @start_query(keeps_rows: false)
 }
 
-// Opens the popup, if the text is long enough. Whatever is missing or failed is then due at once.
-pub fn ComboBox.open(edit self) {
-  claim @field == old @field and @typed == old @typed and @highlight == old @highlight
-  claim @is_checking == old @is_checking
-
-  if @is_open or not @is_long_enough(@typed.text) { return }
-  @is_open = true
-  @retry_failed()
-}
-
-// Wants a group's next page, or another try at what failed. Call it when its `more` or `failed` row
-// is clicked, or when its `more` row scrolls into view.
-pub fn ComboBox.load_more(edit self, group: Size) {
-  require group < @group_count()
-  claim @differs_only_in_requests(old self) and @leaves_other_groups(old self, group)
-  claim if old @groups[group].status == :failed { @groups[group].status == :wanted }
-
-  @groups[group].retry()
-  @groups[group].want_next_page()
-}
-
-// Closes the popup, restores what was typed, and cancels any check. If the popup is closed already,
-// it changes nothing, since a toolkit may call it just after `leave` has started a check.
-pub fn ComboBox.close(edit self) {
-  claim if old @is_open {
-    @field == old @typed and @typed == old @typed and not @is_open and not @is_checking
-  } else {
-    identical(self, old self)
-  }
-
-  if @is_open { @dismiss() }
-}
-
 // Call this when the focus leaves the field. It accepts a previewed option that's highlighted, and
 // otherwise restores what was typed and closes the popup. A strict box then acts as on Tab.
 pub fn ComboBox.leave(edit self) {
@@ -470,56 +437,6 @@ pub fn ComboBox.leave(edit self) {
   if @previewed is some(key) and @choose(key) { return }
   @dismiss()
   if @options.is_strict { _ = @insist_on_option(is_enter: false) }
-}
-
-// Returns the requests that are due, each of them once. Answer each with `receive` or
-// `report_failure`.
-pub fn ComboBox.poll(edit self, now: MonotonicTime) -> List<Request> {
-  claim @differs_only_in_requests(old self)
-  claim every request in result {
-    request.query == @typed.text and request.query_number == @query_number
-  }
-
-  // When the time is up, each group that wants something is asked, and isn't asked again.
-  claim asks_no_group_twice(result)
-  claim every request in result {
-    (@is_open or @is_checking)
-      and @could_have_sent(request)
-      and old @groups[request.group].status == :wanted
-      and @groups[request.group].status == :waiting
-  }
-
-  // What's sent is awaited, so its answer will be taken.
-  claim if (old self).is_valid() {
-    every request in result { @is_awaited(request) }
-  }
-
-  claim if (old self).next_poll_in(now) == 0s {
-    every index, group in old @groups {
-      if group.status == :wanted {
-        any request in result { request.group == index }
-      }
-    }
-  }
-
-  var requests = List<Request>()
-  if @next_poll_in(now) != 0s { return requests }
-  @burst = none
-  for index, edit group in @groups {
-    if group.ask(index, @typed.text, @query_number) is some(request) { requests.push(request) }
-  }
-
-  requests
-}
-
-// Returns how long to wait before calling `poll`, or none if there's nothing to ask for. Any other
-// call may change the answer.
-pub fn ComboBox.next_poll_in(self, now: MonotonicTime) -> Duration? {
-  if not @is_open and not @is_checking { return none }
-  if not @groups.any(group => group.status == :wanted) { return none }
-  burst = @burst else return 0s
-  due = min(burst.last + @options.delay, burst.first + @options.max_delay)
-  max(due - now, 0s)
 }
 
 // Takes the answer to one of this box's requests, however late it is. Returns false, and changes
@@ -621,47 +538,6 @@ pub fn ComboBox.receive(edit self, request: Request, take batch: Batch<T>) -> Bo
   true
 }
 
-// Records that one of this box's requests failed or timed out. The group keeps its older options.
-pub fn ComboBox.report_failure(edit self, request: Request) {
-  require @could_have_sent(request)
-
-  // A failure may end a check, but never makes it accept.
-  claim if (old self).is_valid() {
-    @differs_only_in_requests(ComboBox {
-      ..old self,
-      is_checking: @is_checking,
-      rejection: @rejection,
-    })
-      and @leaves_other_groups(old self, request.group)
-      and (if old @is_checking { @shows_verdict() })
-      and if (old self).is_awaited(request) { @groups[request.group].status == :failed }
-  }
-
-  claim if request.query_number < old @query_number { identical(self, old self) }
-  claim if not (old self).is_awaited(request) { identical(self, old self) }
-
-  if not @is_awaited(request) { return }
-  @groups[request.group].status = :failed
-  @advance_check()
-}
-
-// Whether this is the request that its group is waiting for. The caller may cancel any other.
-pub fn ComboBox.is_awaited(self, request: Request) -> Bool {
-  require @could_have_sent(request)
-
-  group = @groups[request.group]
-  group.status == :waiting
-    and request.number == group.request_count
-    and request.query_number == @query_number
-    and group.expects(request)
-}
-
-pub fn ComboBox.could_have_sent(self, request: Request) -> Bool {
-  request.group < @groups.size and request.query_number <= @query_number
-}
-
-pub fn ComboBox.group_count(self) -> Size { @groups.size }
-
 // Returns the option itself, if it's still listed.
 pub fn ComboBox.find(self, key: OptionKey) -> read Suggestion<T>? {
   claim (result is not none) == @is_listed(key)
@@ -729,21 +605,6 @@ fn ComboBox.advance_check(edit self) {
 fn ComboBox.reject(edit self, reason: Rejection) {
   @is_checking = false
   @rejection = reason
-}
-
-fn ComboBox.retry_failed(edit self) {
-  claim @has_only_retried(old self) and @differs_only_in_requests(old self)
-
-  for edit group in @groups { group.retry() }
-}
-
-// Restores what was typed and cancels any check, whether or not there's a popup to close.
-fn ComboBox.dismiss(edit self) {
-  @show_typed()
-  @may_complete = false
-  @is_open = false
-  @is_checking = false
-  @burst = none
 }
 
 fn ComboBox.show_typed(edit self) {
@@ -853,74 +714,6 @@ fn ComboBox.page_empty_groups(edit self) {
 fn ComboBox.place_to_wait_at(self) -> (Size, Size)? {
   (group, index) = try navigation.place_of(@groups, @highlight)
   if @groups[group].goes_on(@query_number) { (group, index) } else { none }
-}
-
-// Keeping the last query's rows until new ones arrive stops the popup from flickering.
-fn ComboBox.start_query(edit self, keeps_rows: Bool) {
-  @query_number += 1
-  for edit group in @groups {
-    group.status = :wanted
-    if not keeps_rows { group.clear(@query_number) }
-  }
-}
-
-fn ComboBox.is_long_enough(self, text: Str) -> Bool {
-  unicode.grapheme_count(text) >= @options.min_length
-}
-
-// A line of the popup. The numbers are positions in `Options.groups`.
-pub type Row<T: Owned> =
-  | heading(Str)
-  | option(OptionRow<T>)
-  | loading(Size)
-  | more(Size)
-  | failed(Size)
-
-pub data OptionRow<T: Owned> {
-  key: OptionKey,
-  text: Str,
-  value: read T,
-  is_highlighted: Bool,
-  // Whether it was found for text that the user has changed since.
-  is_stale: Bool,
-}
-
-// Returns the popup's rows from the top. If the popup is open and has none, nothing was found.
-pub fn ComboBox.rows(self) -> List<Row<T>> {
-  claim every row in result { @is_open and @is_true_row(row) }
-  claim if @is_open {
-    every index, _ in @groups { @draws_group(result, index) }
-  }
-
-  var rows = List<Row<T>>()
-  if not @is_open { return rows }
-  for index, group in @groups {
-    footer: Row<T>? = match group.status {
-      :wanted | :waiting => :loading(index)
-      :failed => :failed(index)
-      :answered => if group.next_page is none { none } else { :more(index) }
-    }
-
-    if group.suggestions.is_empty() and footer is none { continue }
-    if not group.title.is_empty() { rows.push(:heading(group.title)) }
-    for at, suggestion in group.suggestions {
-      invariant every row in rows { @is_true_row(row) }
-      invariant every drawn in group.suggestions[..at] { has_row(rows, index, drawn.id) }
-
-      key = OptionKey { group: index, id: suggestion.id }
-      rows.push(:option(OptionRow {
-        is_highlighted: @highlight == key,
-        key,
-        text: suggestion.text,
-        value: suggestion.value,
-        is_stale: group.query_number != @query_number,
-      }))
-    }
-
-    if footer is some(row) { rows.push(row) }
-  }
-
-  rows
 }
 
 // The claims above are written in terms of these definitions, which are never compiled.
@@ -1098,20 +891,6 @@ spec fn ComboBox.shows_verdict(self) -> Bool {
   }
 }
 
-// What had failed is wanted again, and no other request or page is newly wanted.
-spec fn ComboBox.has_only_retried(self, earlier: ComboBox<T>) -> Bool {
-  @groups.size == earlier.groups.size and every index, group in earlier.groups {
-    identical(
-      @groups[index],
-      if group.status == :failed { Group { ..group, status: :wanted } } else { group },
-    )
-  }
-}
-
-spec fn ComboBox.is_current(self, request: Request) -> Bool {
-  request.query_number == @query_number
-}
-
 spec fn ComboBox.lists_as_current(self, option: Suggestion<T>) -> Bool {
   any group in @groups {
     group.query_number == @query_number and is_among(option, group.suggestions)
@@ -1132,26 +911,6 @@ pub spec fn ComboBox.highlights_if_listed(self, key: OptionKey) -> Bool {
 // Whether the request's group lists the options for its query, or for a later one.
 pub spec fn ComboBox.has_reached(self, request: Request) -> Bool {
   request.group < @groups.size and @groups[request.group].query_number >= request.query_number
-}
-
-pub spec fn ComboBox.wants_nothing_of(self, group: Size) -> Bool {
-  group < @groups.size and @groups[group].status != :wanted
-}
-
-pub spec fn asks_no_group_twice(requests: [Request]) -> Bool {
-  every i, a in requests {
-    every j, b in requests { i == j or a.group != b.group }
-  }
-}
-
-// Whether the request's group has stopped waiting since it sent this, or has sent another.
-pub spec fn ComboBox.is_past(self, request: Request) -> Bool {
-  request.group < @groups.size
-    and if @groups[request.group].status == :waiting {
-      @groups[request.group].request_count > request.number
-    } else {
-      @groups[request.group].request_count >= request.number
-    }
 }
 
 // Whether the request's group lists its options as those of the request's query.
@@ -1201,14 +960,6 @@ spec fn ComboBox.leaves_other_groups(self, earlier: ComboBox<T>, changed: Size) 
   }
 }
 
-// The field, the highlight, the options and all else are as they were, apart from how far each
-// group's request has got and when the next is due.
-pub spec fn ComboBox.differs_only_in_requests(self, earlier: ComboBox<T>) -> Bool {
-  identical(self, ComboBox { ..earlier, groups: @groups, burst: @burst })
-    and @groups.size == earlier.groups.size
-    and every index, group in earlier.groups { @groups[index].differs_only_in_requests(group) }
-}
-
 // Apart from requests, all that differs is the selection, and whether that makes this a preview.
 pub spec fn ComboBox.differs_only_in_selection(self, earlier: ComboBox<T>) -> Bool {
   @field.text == earlier.field.text and @differs_only_in_requests(ComboBox {
@@ -1217,40 +968,4 @@ pub spec fn ComboBox.differs_only_in_selection(self, earlier: ComboBox<T>) -> Bo
     showing: @showing,
     previewed: @previewed,
   })
-}
-
-// An option's row has that option's text and value, and any other row names a group that it's true
-// of.
-spec fn ComboBox.is_true_row(self, row: Row<T>) -> Bool {
-  match row {
-    :heading(title) => any group in @groups { group.title == title }
-    :option(drawn) => {
-      drawn.key.group < @groups.size
-        and drawn.is_highlighted == (@highlight == drawn.key)
-        and drawn.is_stale == (@groups[drawn.key.group].query_number != @query_number)
-        and any option in @groups[drawn.key.group].suggestions {
-          option.id == drawn.key.id
-            and option.text == drawn.text
-            and identical(option.value, drawn.value)
-        }
-    }
-    :loading(at) => at < @groups.size and @groups[at].status is :wanted | :waiting
-    :more(at) => at < @groups.size and @groups[at].offers_more()
-    :failed(at) => at < @groups.size and @groups[at].status == :failed
-  }
-}
-
-// None of the group's options is left out, and nor is its failure.
-spec fn ComboBox.draws_group(self, rows: [Row<T>], index: Int) -> Bool {
-  0 <= index < @groups.size
-    and (every option in @groups[index].suggestions { has_row(rows, index, option.id) })
-    and if @groups[index].status == :failed {
-      any row in rows { row is :failed(at) and at == index }
-    }
-}
-
-spec fn has_row<T: Owned>(rows: [Row<T>], group: Int, id: Str) -> Bool {
-  any row in rows {
-    row is :option(drawn) and drawn.key.group == group and drawn.key.id == id
-  }
 }
