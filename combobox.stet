@@ -7,8 +7,10 @@ pub module
 
 must only panic explicitly
 
+part box/strict
 part box/popup
 part box/requests
+part box/results
 
 import unicode
 import ./completion { is_match, lists_match, names_match }
@@ -439,203 +441,11 @@ pub fn ComboBox.leave(edit self) {
   if @options.is_strict { _ = @insist_on_option(is_enter: false) }
 }
 
-// Takes the answer to one of this box's requests, however late it is. Returns false, and changes
-// nothing, if the group has something newer or this request was answered already. It may end a
-// check, so look at `accepted` and `rejection` afterward.
-pub fn ComboBox.receive(edit self, request: Request, take batch: Batch<T>) -> Bool {
-  require @could_have_sent(request)
-
-  spec before = old @groups[request.group]
-
-  // Results for an older query never replace newer ones, and a newer query's are always taken.
-  claim if request.query_number < before.query_number { not result }
-  claim if request.query_number > before.query_number and request.page_index == 0 { result }
-  claim if (old self).is_awaited(request) { result }
-  claim if request.query_number == before.query_number and request.page_index == before.page_count {
-    result
-  }
-
-  claim if result and not @passed_check(old self) {
-    @groups[request.group].query_number == request.query_number
-  }
-
-  claim if not result { identical(self, old self) }
-
-  // A first page is then all that the group lists. A later one is added to its own query's.
-  claim if result
-      and not @passed_check(old self)
-      and (old self).is_valid()
-      and request.page_index == 0 {
-    identical(@groups[request.group].suggestions, without_repeats(old batch.suggestions))
-  }
-
-  claim if result and request.page_index > 0 {
-    request.query_number == before.query_number
-      and request.page_index == before.page_count
-      and (@passed_check(old self)
-        or identical(
-          @groups[request.group].suggestions,
-          without_repeats(before.suggestions + old batch.suggestions),
-        ))
-  }
-
-  claim @passed_check(old self) or @leaves_other_groups(old self, request.group)
-
-  // Late results never move the highlight off an option that is still listed.
-  claim if (old self).is_valid() and old @highlight is some(key) and @is_listed(key) {
-    @highlight == key
-  }
-
-  // Where that leaves them a choice, they complete with a match if there is one.
-  claim if (old self).is_valid()
-      and result
-      and @may_complete
-      and lists_match(@typed.text, @groups) {
-    (old @highlight is some(key) and @is_listed(key)) or @completes_with_match()
-  }
-
-  // Outside a preview, they only highlight another option by completing with it.
-  claim if (old self).is_valid() and @showing == :typed and @highlight is not none {
-    @highlight == old @highlight
-  }
-
-  // They can change a completion, but nothing that the user did.
-  claim if not @passed_check(old self) {
-    @keeps_text_and_value(old self) and @is_open == old @is_open
-  }
-
-  claim if (old self).is_valid() and old @showing == :preview {
-    @field == old @field and @showing == :preview and if result { @is_done_completing() }
-  }
-
-  // Once completion has stopped, as it does after a deletion, they can't touch the field at all.
-  claim if (old self).is_valid()
-      and (old self).is_done_completing()
-      and not @passed_check(old self) {
-    @field == old @field and @showing == old @showing
-  }
-
-  // A check only accepts a match that was sent for the current query, in this batch or before.
-  claim if (old self).is_valid() and @passed_check(old self) {
-    not @is_open
-      and @accepted is some(:option(option))
-      and is_trimmed_match(old @typed.text, option.text)
-      and ((old self).lists_as_current(option)
-        or ((old self).is_current(request) and is_among(option, old batch.suggestions)))
-  }
-
-  claim if (old self).is_valid() and old @is_checking and not @passed_check(old self) {
-    @shows_verdict()
-  }
-
-  edit group = @groups[request.group]
-  if not group.expects(request) { return false }
-  group.store(request, batch)
-  if request.query_number == @query_number { group.status = :answered }
-  @follow_highlight()
-  prove if (old self).is_valid() { @is_consistent() }
-  @advance_check()
-  true
-}
-
-// Returns the option itself, if it's still listed.
-pub fn ComboBox.find(self, key: OptionKey) -> read Suggestion<T>? {
-  claim (result is not none) == @is_listed(key)
-  claim if result is some(found) {
-    found.id == key.id and any listed in @groups[key.group].suggestions { identical(listed, found) }
-  }
-
-  group = try @groups.get(key.group)
-  group.suggestions[try group.find(key.id)]
-}
-
-// What a strict box does on Enter, Tab or leaving, when the user hasn't picked an option.
-fn ComboBox.insist_on_option(edit self, is_enter: Bool) -> Outcome {
-  claim if (old self).is_valid() and @is_strict() and (not is_enter or old @highlight is none) {
-    @is_valid() and @has_insisted(old self)
-  }
-
-  // The previewed option was dropped, and the user can't see the typed text that would be checked.
-  if @showing == :preview {
-    @dismiss()
-    return :handled
-  }
-
-  if @accepted is not none or @typed.text.is_empty() {
-    @dismiss()
-    return :ignored
-  }
-
-  if is_enter { @open() } else { @dismiss() }
-  if @is_long_enough(@typed.text) { @start_check() } else { @reject(:too_short) }
-  if @accepted is not none { :accepted } else if is_enter { :handled } else { :ignored }
-}
-
-fn ComboBox.start_check(edit self) {
-  claim if (old self).is_valid()
-      and @is_strict()
-      and (old self).has_text_to_judge()
-      and old @highlight is none {
-    @is_valid()
-  }
-
-  @is_checking = true
-  @rejection = none
-  @may_complete = false
-  @burst = none
-  @retry_failed()
-  @advance_check()
-}
-
-// Ends the check, if there is one and the groups have answered enough to decide it.
-fn ComboBox.advance_check(edit self) {
-  claim if (old self).is_consistent() { @is_valid() }
-  claim if (old self).is_consistent() and @passed_check(old self) { @has_started_over(old self) }
-  claim @passed_check(old self)
-    or identical(self, ComboBox { ..old self, is_checking: @is_checking, rejection: @rejection })
-
-  if not @is_checking { return }
-  match verdict.decide(@typed.text, @groups) {
-    :wait => {}
-    :accept(key) => _ = @choose(key)
-    :reject(reason) => @reject(reason)
-  }
-}
-
-fn ComboBox.reject(edit self, reason: Rejection) {
-  @is_checking = false
-  @rejection = reason
-}
-
 fn ComboBox.show_typed(edit self) {
   @field = @typed
   @showing = :typed
   @highlight = none
   @previewed = none
-}
-
-// Brings the highlight and the completion into line with a list that has changed.
-fn ComboBox.follow_highlight(edit self) {
-  if @previewed is some(key) {
-    @highlight = if @find(key) is none { none } else { key }
-
-    // If this preview was a completion, the new list may not bear that out, so there's no way back.
-    @may_complete = false
-    return
-  }
-
-  if @showing == :completion {
-    @field = @typed
-    @showing = :typed
-  }
-
-  // Not even a match takes the highlight from a listed option, which the user may be accepting.
-  if @highlight is some(key) and @find(key) is not none {
-    @complete_with(key)
-  } else {
-    @highlight = none
-    @complete_with_best(none)
-  }
 }
 
 fn ComboBox.complete_with_best(edit self, was_highlighted: OptionKey?) {
@@ -843,95 +653,14 @@ spec fn ComboBox.has_accepted(self, expected: Suggestion<T>?) -> Bool {
   @accepted is some(:option(option)) and identical(some(option), expected)
 }
 
-pub spec fn ComboBox.is_strict(self) -> Bool { @options.is_strict }
-
-// Like a click, a check's acceptance replaces the text, closes the popup and forgets the options.
-spec fn ComboBox.passed_check(self, earlier: ComboBox<T>) -> Bool {
-  earlier.is_checking and @accepted is not none
-}
-
 spec fn ComboBox.keeps_text_and_value(self, earlier: ComboBox<T>) -> Bool {
   @typed == earlier.typed and identical(@accepted, earlier.accepted)
-}
-
-spec fn ComboBox.has_text_to_judge(self) -> Bool {
-  @showing != :preview and @accepted is none and @typed.text != ""
-}
-
-spec fn ComboBox.has_text_to_check(self) -> Bool {
-  @has_text_to_judge() and unicode.grapheme_count(@typed.text) >= @options.min_length
-}
-
-// The typed text was checked, or else rejected as too short, unless there was none to judge.
-spec fn ComboBox.has_insisted(self, earlier: ComboBox<T>) -> Bool {
-  if not earlier.has_text_to_check() {
-    @keeps_text_and_value(earlier)
-      and identical(@groups, earlier.groups)
-      and not @is_checking
-      and @rejection == if earlier.has_text_to_judge() { :too_short } else { earlier.rejection }
-  } else if @accepted is some(:option(option)) {
-    is_trimmed_match(earlier.typed.text, option.text)
-      and earlier.lists_as_current(option)
-      and @has_started_over(earlier)
-  } else {
-    @keeps_text_and_value(earlier)
-      and @shows_verdict()
-      and @is_done_completing()
-      and @has_only_retried(earlier)
-      and @burst is none
-  }
-}
-
-// The box is waiting, or has rejected the text for a reason that its groups bear out.
-spec fn ComboBox.shows_verdict(self) -> Bool {
-  if @rejection is some(reason) {
-    is_verdict(:reject(reason), @typed.text, @groups)
-  } else {
-    @is_checking
-  }
-}
-
-spec fn ComboBox.lists_as_current(self, option: Suggestion<T>) -> Bool {
-  any group in @groups {
-    group.query_number == @query_number and is_among(option, group.suggestions)
-  }
-}
-
-pub spec fn ComboBox.is_listed(self, key: OptionKey) -> Bool {
-  key.group < @groups.size
-    and any suggestion in @groups[key.group].suggestions { suggestion.id == key.id }
 }
 
 pub spec fn ComboBox.is_previewing(self, key: OptionKey) -> Bool { @previewed == key }
 
 pub spec fn ComboBox.highlights_if_listed(self, key: OptionKey) -> Bool {
   if @is_listed(key) { @highlight == key } else { @highlight is none }
-}
-
-// Whether the request's group lists the options for its query, or for a later one.
-pub spec fn ComboBox.has_reached(self, request: Request) -> Bool {
-  request.group < @groups.size and @groups[request.group].query_number >= request.query_number
-}
-
-// Whether the request's group lists its options as those of the request's query.
-pub spec fn ComboBox.is_at(self, request: Request) -> Bool {
-  request.group < @groups.size and @groups[request.group].query_number == request.query_number
-}
-
-pub spec fn ComboBox.lists(self, group: Size, suggestion: Suggestion<T>) -> Bool {
-  group < @groups.size and is_among(suggestion, @groups[group].suggestions)
-}
-
-spec fn ComboBox.keeps_or_forgets_options(self, earlier: ComboBox<T>) -> Bool {
-  @groups.size == earlier.groups.size and every index, group in @groups {
-    group.differs_only_in_requests(earlier.groups[index])
-      or (group.suggestions.size == 0 and @query_number > earlier.query_number)
-  }
-}
-
-spec fn ComboBox.moved_on_from(self, earlier: ComboBox<T>) -> Bool {
-  @groups.size == earlier.groups.size
-    and every index, group in earlier.groups { @groups[index].query_number >= group.query_number }
 }
 
 // The popup is closed, and there's a new query that no group has options for or has been asked.
@@ -951,12 +680,6 @@ spec fn ComboBox.has_started_over(self, earlier: ComboBox<T>) -> Bool {
 spec fn ComboBox.has_paged_empty_groups(self, earlier: ComboBox<T>) -> Bool {
   @groups.size == earlier.groups.size and every index, group in earlier.groups {
     if group.offers_more() and group.suggestions.is_empty() { @groups[index].status == :wanted }
-  }
-}
-
-spec fn ComboBox.leaves_other_groups(self, earlier: ComboBox<T>, changed: Size) -> Bool {
-  @groups.size == earlier.groups.size and every index, group in earlier.groups {
-    index == changed or identical(@groups[index], group)
   }
 }
 

@@ -1,0 +1,180 @@
+// Takes the sources' answers, in whatever order they come, and looks up what's listed.
+
+part of combobox
+
+// Takes the answer to one of this box's requests, however late it is. Returns false, and changes
+// nothing, if the group has something newer or this request was answered already. It may end a
+// check, so look at `accepted` and `rejection` afterward.
+pub fn ComboBox.receive(edit self, request: Request, take batch: Batch<T>) -> Bool {
+  require @could_have_sent(request)
+
+  spec before = old @groups[request.group]
+
+  // Results for an older query never replace newer ones, and a newer query's are always taken.
+  claim if request.query_number < before.query_number { not result }
+  claim if request.query_number > before.query_number and request.page_index == 0 { result }
+  claim if (old self).is_awaited(request) { result }
+  claim if request.query_number == before.query_number and request.page_index == before.page_count {
+    result
+  }
+
+  claim if result and not @passed_check(old self) {
+    @groups[request.group].query_number == request.query_number
+  }
+
+  claim if not result { identical(self, old self) }
+
+  // A first page is then all that the group lists. A later one is added to its own query's.
+  claim if result
+      and not @passed_check(old self)
+      and (old self).is_valid()
+      and request.page_index == 0 {
+    identical(@groups[request.group].suggestions, without_repeats(old batch.suggestions))
+  }
+
+  claim if result and request.page_index > 0 {
+    request.query_number == before.query_number
+      and request.page_index == before.page_count
+      and (@passed_check(old self)
+        or identical(
+          @groups[request.group].suggestions,
+          without_repeats(before.suggestions + old batch.suggestions),
+        ))
+  }
+
+  claim @passed_check(old self) or @leaves_other_groups(old self, request.group)
+
+  // Late results never move the highlight off an option that is still listed.
+  claim if (old self).is_valid() and old @highlight is some(key) and @is_listed(key) {
+    @highlight == key
+  }
+
+  // Where that leaves them a choice, they complete with a match if there is one.
+  claim if (old self).is_valid()
+      and result
+      and @may_complete
+      and lists_match(@typed.text, @groups) {
+    (old @highlight is some(key) and @is_listed(key)) or @completes_with_match()
+  }
+
+  // Outside a preview, they only highlight another option by completing with it.
+  claim if (old self).is_valid() and @showing == :typed and @highlight is not none {
+    @highlight == old @highlight
+  }
+
+  // They can change a completion, but nothing that the user did.
+  claim if not @passed_check(old self) {
+    @keeps_text_and_value(old self) and @is_open == old @is_open
+  }
+
+  claim if (old self).is_valid() and old @showing == :preview {
+    @field == old @field and @showing == :preview and if result { @is_done_completing() }
+  }
+
+  // Once completion has stopped, as it does after a deletion, they can't touch the field at all.
+  claim if (old self).is_valid()
+      and (old self).is_done_completing()
+      and not @passed_check(old self) {
+    @field == old @field and @showing == old @showing
+  }
+
+  // A check only accepts a match that was sent for the current query, in this batch or before.
+  claim if (old self).is_valid() and @passed_check(old self) {
+    not @is_open
+      and @accepted is some(:option(option))
+      and is_trimmed_match(old @typed.text, option.text)
+      and ((old self).lists_as_current(option)
+        or ((old self).is_current(request) and is_among(option, old batch.suggestions)))
+  }
+
+  claim if (old self).is_valid() and old @is_checking and not @passed_check(old self) {
+    @shows_verdict()
+  }
+
+  edit group = @groups[request.group]
+  if not group.expects(request) { return false }
+  group.store(request, batch)
+  if request.query_number == @query_number { group.status = :answered }
+  @follow_highlight()
+  prove if (old self).is_valid() { @is_consistent() }
+  @advance_check()
+  true
+}
+
+// Brings the highlight and the completion into line with a list that has changed.
+fn ComboBox.follow_highlight(edit self) {
+  if @previewed is some(key) {
+    @highlight = if @find(key) is none { none } else { key }
+
+    // If this preview was a completion, the new list may not bear that out, so there's no way back.
+    @may_complete = false
+    return
+  }
+
+  if @showing == :completion {
+    @field = @typed
+    @showing = :typed
+  }
+
+  // Not even a match takes the highlight from a listed option, which the user may be accepting.
+  if @highlight is some(key) and @find(key) is not none {
+    @complete_with(key)
+  } else {
+    @highlight = none
+    @complete_with_best(none)
+  }
+}
+
+// Returns the option itself, if it's still listed.
+pub fn ComboBox.find(self, key: OptionKey) -> read Suggestion<T>? {
+  claim (result is not none) == @is_listed(key)
+  claim if result is some(found) {
+    found.id == key.id and any listed in @groups[key.group].suggestions { identical(listed, found) }
+  }
+
+  group = try @groups.get(key.group)
+  group.suggestions[try group.find(key.id)]
+}
+
+pub spec fn ComboBox.is_listed(self, key: OptionKey) -> Bool {
+  key.group < @groups.size
+    and any suggestion in @groups[key.group].suggestions { suggestion.id == key.id }
+}
+
+pub spec fn ComboBox.lists(self, group: Size, suggestion: Suggestion<T>) -> Bool {
+  group < @groups.size and is_among(suggestion, @groups[group].suggestions)
+}
+
+spec fn ComboBox.lists_as_current(self, option: Suggestion<T>) -> Bool {
+  any group in @groups {
+    group.query_number == @query_number and is_among(option, group.suggestions)
+  }
+}
+
+// Whether the request's group lists its options as those of the request's query.
+pub spec fn ComboBox.is_at(self, request: Request) -> Bool {
+  request.group < @groups.size and @groups[request.group].query_number == request.query_number
+}
+
+// Whether the request's group lists the options for its query, or for a later one.
+pub spec fn ComboBox.has_reached(self, request: Request) -> Bool {
+  request.group < @groups.size and @groups[request.group].query_number >= request.query_number
+}
+
+spec fn ComboBox.moved_on_from(self, earlier: ComboBox<T>) -> Bool {
+  @groups.size == earlier.groups.size
+    and every index, group in earlier.groups { @groups[index].query_number >= group.query_number }
+}
+
+spec fn ComboBox.keeps_or_forgets_options(self, earlier: ComboBox<T>) -> Bool {
+  @groups.size == earlier.groups.size and every index, group in @groups {
+    group.differs_only_in_requests(earlier.groups[index])
+      or (group.suggestions.size == 0 and @query_number > earlier.query_number)
+  }
+}
+
+spec fn ComboBox.leaves_other_groups(self, earlier: ComboBox<T>, changed: Size) -> Bool {
+  @groups.size == earlier.groups.size and every index, group in earlier.groups {
+    index == changed or identical(@groups[index], group)
+  }
+}
