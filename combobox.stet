@@ -2,13 +2,19 @@
 //
 // It does no input or output and reads no clock. Its caller passes in edits, keys, the time and
 // results, sends the requests that `poll` returns, and draws `field` and `rows()`.
+//
+// This file has the state, and the rules that every call keeps. Each part in box/ has one subject:
+// first its calls, then their helpers, and then the spec functions that their claims use.
 
 pub module
 
 must only panic explicitly
 
 part box/editing
+part box/keys
 part box/completing
+part box/arrows
+part box/accepting
 part box/strict
 part box/popup
 part box/requests
@@ -43,21 +49,6 @@ pub data Options {
   completes_inline: Bool = true,
   // Whether the user can only accept an option. Text of their own is checked against the results.
   is_strict: Bool = false,
-}
-
-pub type Key = up | down | enter | tab | escape | left | right | home | end
-
-// What a key did. One that's ignored is the caller's to use, as Escape may be to close a dialog.
-pub type Outcome = ignored | handled | accepted
-
-// The user either chose an option, or entered text of their own.
-pub type Accepted<T: Owned> = option(Suggestion<T>) | free_text(Text)
-
-pub fn Accepted.text(self) -> Str {
-  match self {
-    :option(suggestion) => suggestion.text
-    :free_text(text) => text
-  }
 }
 
 // Where the field's text came from.
@@ -185,197 +176,12 @@ pub fn ComboBox.new(take options: Options = Options {}) -> ComboBox<T> {
   }
 }
 
-pub fn ComboBox.press(edit self, key: Key) -> Outcome {
-  spec is_strict_key = key is :enter | :tab and (old self).is_strict()
-  spec may_check = is_strict_key and (old self).has_text_to_check()
-
-  // A preview doesn't touch what was typed, and Escape restores it.
-  claim if key is :up | :down | :escape { @typed == old @typed }
-  claim if result != :accepted and old @showing != :typed { @typed == old @typed }
-  claim if result != :accepted and (old self).is_valid() { @typed.text == old @typed.text }
-  claim if key == :escape and (old self).is_valid() { @field == old @typed and not @is_open }
-
-  // The arrows show the highlighted option's own text, or else what was typed.
-  claim if key is :up | :down and (old self).is_valid() {
-    if @highlight is some(shown) { @previews(shown) } else { @field == @typed }
-  }
-
-  // Their preview never becomes a completion.
-  claim if key is :up | :down and (old self).is_valid() { @is_done_completing() }
-
-  // They reach the pages of a group that has no option for them to land on.
-  claim if key is :up | :down and @is_open { @has_paged_empty_groups(old self) }
-
-  // No key asks a group that's loading or has no more. Only opening or a check retries a failure.
-  claim if result != :accepted {
-    every index, group in old @groups {
-      @groups[index].status == group.status
-        or (key is :up | :down and group.offers_more())
-        or (group.status == :failed and (may_check or (@is_open and not old @is_open)))
-    }
-  }
-
-  claim if key is :left | :right | :home | :end {
-    @field.text == old @field.text
-      and @highlight == old @highlight
-      and @is_checking == old @is_checking
-  }
-
-  // The option that's accepted is the one that was highlighted.
-  claim if key is :enter | :tab and (old self).is_valid() and old @highlight is some(shown) {
-    result == :accepted and @has_accepted((old self).find(shown))
-  }
-
-  // With none highlighted it's the field's text, unless the box is strict.
-  claim if result == :accepted and old @highlight is none and not @is_strict() {
-    @accepted is some(:free_text(text)) and text == old @field.text
-  }
-
-  // No other key accepts or replaces a value.
-  claim if result == :accepted { key is :enter | :tab } else { identical(@accepted, old @accepted) }
-
-  claim if (old self).is_valid() and is_strict_key and old @highlight is none {
-    @has_insisted(old self)
-  }
-
-  claim if not is_strict_key and result != :accepted { @rejection == old @rejection }
-  claim if key is :up | :down | :escape { not @is_checking }
-  claim if key == :escape and old @is_checking { result == :handled }
-
-  match key {
-    :up | :down => {
-      @is_checking = false
-      @open()
-      if not @is_open { return :ignored }
-      @page_empty_groups()
-      @move_highlight(is_down: key == :down)
-    }
-    :enter | :tab => {
-      if @highlight is some(highlighted) and @choose(highlighted) { return :accepted }
-      if @options.is_strict { return @insist_on_option(is_enter: key == :enter) }
-
-      // A second Enter mustn't turn the option that the first accepted into plain text.
-      if @showing == :typed and (key == :tab or @accepted is not none) {
-        @dismiss()
-        return :ignored
-      }
-
-      @accept(:free_text(@field.text))
-      return :accepted
-    }
-    :escape => {
-      if not @is_open and not @is_checking { return :ignored }
-      @dismiss()
-    }
-    :left => @move_caret(@field.moved(:left))
-    :right => @move_caret(@field.moved(:right))
-    :home => @move_caret(@field.moved(:home))
-    :end => @move_caret(@field.moved(:end))
-  }
-
-  :handled
-}
-
-// Accepts an option, as a click on its row does. Returns false, and changes nothing, if late
-// results have dropped it since the row was drawn.
-pub fn ComboBox.choose(edit self, key: OptionKey) -> Bool {
-  claim result == (old self).is_listed(key)
-  claim if result { @is_valid() and @has_started_over(old self) }
-  claim if result { @has_accepted((old self).find(key)) } else { identical(self, old self) }
-
-  (group, index) = navigation.place_of(@groups, key) else return false
-  @accept(:option(@groups[group].suggestions.remove(index)))
-  true
-}
-
-// Fills in a value as though the user had accepted it, such as one that a form was saved with.
-pub fn ComboBox.accept(edit self, take value: Accepted<T>) {
-  claim identical(@accepted, some(old value)) and @field == @typed and not @is_open
-  claim not @is_checking and @rejection is none
-
-  @reset(value.text())
-  @accepted = value
-}
-
-// Replaces the text, closes the popup, and forgets the options and what was accepted or rejected.
-pub fn ComboBox.reset(edit self, text: Str = "") {
-  claim @typed.text == text and @field == @typed and @accepted is none and not @is_open
-  claim not @is_checking and @rejection is none
-  claim every group in @groups {
-    group.suggestions.is_empty() and group.query_number > old @query_number
-  }
-
-  @typed = Field.with_caret_at_end(text)
-  @accepted = none
-  @rejection = none
-  @dismiss()
-  @start_query(keeps_rows: false)
-}
-
-// Call this when the focus leaves the field. It accepts a previewed option that's highlighted, and
-// otherwise restores what was typed and closes the popup. A strict box then acts as on Tab.
-pub fn ComboBox.leave(edit self) {
-  claim @field == @typed and not @is_open
-  claim if (old self).is_valid() {
-    if old @showing == :preview and old @highlight is some(shown) {
-      @has_accepted((old self).find(shown))
-    } else if @is_strict() {
-      @has_insisted(ComboBox { ..old self, showing: :typed })
-    } else {
-      @keeps_text_and_value(old self) and identical(@groups, old @groups)
-    }
-  }
-
-  if @previewed is some(key) and @choose(key) { return }
-  @dismiss()
-  if @options.is_strict { _ = @insist_on_option(is_enter: false) }
-}
-
 fn ComboBox.show_typed(edit self) {
   @field = @typed
   @showing = :typed
   @highlight = none
   @previewed = none
 }
-
-// The typed text lies between the last option and the first.
-fn ComboBox.move_highlight(edit self, is_down: Bool) {
-  @may_complete = false
-  place = if is_down {
-    navigation.next(@groups, @highlight) else @place_to_wait_at()
-  } else {
-    navigation.previous(@groups, @highlight)
-  }
-
-  (group, index) = place else {
-    @show_typed()
-    return
-  }
-
-  suggestion = @groups[group].suggestions[index]
-  @highlight = OptionKey { group, id: suggestion.id }
-  @field = Field.with_caret_at_end(suggestion.text)
-  @showing = :preview
-  @previewed = @highlight
-  if index == @groups[group].suggestions.size - 1 { @groups[group].want_next_page() }
-}
-
-// A group with no options has no last one for the highlight to reach, so any arrow pages it.
-fn ComboBox.page_empty_groups(edit self) {
-  claim @has_paged_empty_groups(old self)
-
-  for edit group in @groups {
-    if group.suggestions.is_empty() { group.want_next_page() }
-  }
-}
-
-// Down stops at the last option if there's another page, or holding the key would skip that page.
-fn ComboBox.place_to_wait_at(self) -> (Size, Size)? {
-  (group, index) = try navigation.place_of(@groups, @highlight)
-  if @groups[group].goes_on(@query_number) { (group, index) } else { none }
-}
-
-// The claims above are written in terms of these definitions, which are never compiled.
 
 // This holds of a new box, and every public method keeps it.
 pub spec fn ComboBox.is_valid(self) -> Bool {
@@ -411,47 +217,4 @@ spec fn ComboBox.is_consistent(self) -> Bool {
         and @highlights_if_listed(key)
         and if @may_complete { @has_completed_text() }
     }
-}
-
-spec fn ComboBox.previews(self, key: OptionKey) -> Bool {
-  @showing == :preview
-    and @field.anchor == @field.caret == @field.text.size
-    and key.group < @groups.size
-    and any option in @groups[key.group].suggestions {
-      option.id == key.id and option.text == @field.text
-    }
-}
-
-spec fn ComboBox.has_accepted(self, expected: Suggestion<T>?) -> Bool {
-  @accepted is some(:option(option)) and identical(some(option), expected)
-}
-
-spec fn ComboBox.keeps_text_and_value(self, earlier: ComboBox<T>) -> Bool {
-  @typed == earlier.typed and identical(@accepted, earlier.accepted)
-}
-
-pub spec fn ComboBox.is_previewing(self, key: OptionKey) -> Bool { @previewed == key }
-
-pub spec fn ComboBox.highlights_if_listed(self, key: OptionKey) -> Bool {
-  if @is_listed(key) { @highlight == key } else { @highlight is none }
-}
-
-// The popup is closed, and there's a new query that no group has options for or has been asked.
-spec fn ComboBox.has_started_over(self, earlier: ComboBox<T>) -> Bool {
-  not @is_open
-    and @query_number > earlier.query_number
-    and @groups.size == earlier.groups.size
-    and every index, group in @groups {
-      group.status == :wanted
-        and group.query_number == @query_number
-        and group.suggestions.size == 0
-        and group.request_count == earlier.groups[index].request_count
-    }
-}
-
-// Each group that had a `more` row and no options now wants its next page.
-spec fn ComboBox.has_paged_empty_groups(self, earlier: ComboBox<T>) -> Bool {
-  @groups.size == earlier.groups.size and every index, group in earlier.groups {
-    if group.offers_more() and group.suggestions.is_empty() { @groups[index].status == :wanted }
-  }
 }
