@@ -218,3 +218,15 @@ spec fn ComboBox.is_consistent(self) -> Bool {
         and if @may_complete { @has_completed_text() }
     }
 }
+
+spec fn ComboBox.moved_on_from(self, earlier: ComboBox<T>) -> Bool {
+  @groups.size == earlier.groups.size
+    and every index, group in earlier.groups { @groups[index].query_number >= group.query_number }
+}
+
+spec fn ComboBox.keeps_or_forgets_options(self, earlier: ComboBox<T>) -> Bool {
+  @groups.size == earlier.groups.size and every index, group in @groups {
+    group.differs_only_in_requests(earlier.groups[index])
+      or (group.suggestions.size == 0 and @query_number > earlier.query_number)
+  }
+}

@@ -60,7 +60,7 @@ pub fn takes_older_after_newer(
 
   _ = box.receive(newer, batch)
   for step in steps {
-    invariant box.is_valid() and box.could_have_sent(newer) and box.has_reached(newer)
+    invariant box.is_valid() and box.could_have_sent(newer) and box.lists_nothing_older_than(newer)
 
     match step {
       :change(change, now) => box.apply(change, now)
@@ -79,7 +79,7 @@ pub fn fail_then_run(edit box: ComboBox<Text>, request: Request, steps: [Step]) 
 
   box.report_failure(request)
   for step in steps {
-    invariant box.is_valid() and box.could_have_sent(request) and box.is_past(request)
+    invariant box.is_valid() and box.could_have_sent(request) and box.has_stopped_awaiting(request)
 
     match step {
       :change(change, now) => box.apply(change, now)
@@ -124,7 +124,7 @@ spec fn delivers(
 ) -> Bool {
   step is :other(:answer(request, batch))
     and request.group == group
-    and box.is_at(request)
+    and box.lists_results_for(request)
     and is_among(suggestion, batch.suggestions)
 }
 

@@ -32,7 +32,7 @@ pub fn ComboBox.leave(edit self) {
     if old @showing == :preview and old @highlight is some(shown) {
       @has_accepted((old self).find(shown))
     } else if @is_strict() {
-      @has_insisted(ComboBox { ..old self, showing: :typed })
+      @has_judged_typed_text(ComboBox { ..old self, showing: :typed })
     } else {
       @keeps_text_and_value(old self) and identical(@groups, old @groups)
     }

@@ -57,7 +57,7 @@ pub fn ComboBox.press(edit self, key: Key) -> Outcome {
   claim if result == :accepted { key is :enter | :tab } else { identical(@accepted, old @accepted) }
 
   claim if (old self).is_valid() and is_strict_key and old @highlight is none {
-    @has_insisted(old self)
+    @has_judged_typed_text(old self)
   }
 
   claim if not is_strict_key and result != :accepted { @rejection == old @rejection }

@@ -131,7 +131,7 @@ spec fn ComboBox.is_current(self, request: Request) -> Bool {
 }
 
 // Whether the request's group has stopped waiting since it sent this, or has sent another.
-pub spec fn ComboBox.is_past(self, request: Request) -> Bool {
+pub spec fn ComboBox.has_stopped_awaiting(self, request: Request) -> Bool {
   request.group < @groups.size
     and if @groups[request.group].status == :waiting {
       @groups[request.group].request_count > request.number

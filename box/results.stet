@@ -152,25 +152,13 @@ spec fn ComboBox.lists_as_current(self, option: Suggestion<T>) -> Bool {
 }
 
 // Whether the request's group lists its options as those of the request's query.
-pub spec fn ComboBox.is_at(self, request: Request) -> Bool {
+pub spec fn ComboBox.lists_results_for(self, request: Request) -> Bool {
   request.group < @groups.size and @groups[request.group].query_number == request.query_number
 }
 
 // Whether the request's group lists the options for its query, or for a later one.
-pub spec fn ComboBox.has_reached(self, request: Request) -> Bool {
+pub spec fn ComboBox.lists_nothing_older_than(self, request: Request) -> Bool {
   request.group < @groups.size and @groups[request.group].query_number >= request.query_number
-}
-
-spec fn ComboBox.moved_on_from(self, earlier: ComboBox<T>) -> Bool {
-  @groups.size == earlier.groups.size
-    and every index, group in earlier.groups { @groups[index].query_number >= group.query_number }
-}
-
-spec fn ComboBox.keeps_or_forgets_options(self, earlier: ComboBox<T>) -> Bool {
-  @groups.size == earlier.groups.size and every index, group in @groups {
-    group.differs_only_in_requests(earlier.groups[index])
-      or (group.suggestions.size == 0 and @query_number > earlier.query_number)
-  }
 }
 
 spec fn ComboBox.leaves_other_groups(self, earlier: ComboBox<T>, changed: Size) -> Bool {

@@ -5,7 +5,7 @@ part of combobox
 // What a strict box does on Enter, Tab or leaving, when the user hasn't picked an option.
 fn ComboBox.insist_on_option(edit self, is_enter: Bool) -> Outcome {
   claim if (old self).is_valid() and @is_strict() and (not is_enter or old @highlight is none) {
-    @is_valid() and @has_insisted(old self)
+    @is_valid() and @has_judged_typed_text(old self)
   }
 
   // The previewed option was dropped, and the user can't see the typed text that would be checked.
@@ -71,7 +71,7 @@ spec fn ComboBox.has_text_to_check(self) -> Bool {
 }
 
 // The typed text was checked, or else rejected as too short, unless there was none to judge.
-spec fn ComboBox.has_insisted(self, earlier: ComboBox<T>) -> Bool {
+spec fn ComboBox.has_judged_typed_text(self, earlier: ComboBox<T>) -> Bool {
   if not earlier.has_text_to_check() {
     @keeps_text_and_value(earlier)
       and identical(@groups, earlier.groups)
