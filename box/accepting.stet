@@ -25,14 +25,15 @@ pub fn ComboBox.choose(edit self, key: OptionKey) -> Bool {
 }
 
 // Call this when the focus leaves the field. It accepts a previewed option that's highlighted, and
-// otherwise restores what was typed and closes the popup. A strict box then acts as on Tab.
+// otherwise restores what was typed and closes the popup. A strict box then judges that text.
 pub fn ComboBox.leave(edit self) {
   claim @field == @typed and not @is_open
   claim if (old self).is_valid() {
     if old @showing == :preview and old @highlight is some(shown) {
       @has_accepted((old self).find(shown))
     } else if @is_strict() {
-      @has_judged_typed_text(ComboBox { ..old self, showing: :typed })
+      // Unlike Tab, it does so even from a dropped preview, since the user won't be pressing again.
+      @has_judged_typed_text(old self)
     } else {
       @keeps_text_and_value(old self) and identical(@groups, old @groups)
     }
@@ -40,7 +41,7 @@ pub fn ComboBox.leave(edit self) {
 
   if @previewed is some(key) and @choose(key) { return }
   @dismiss()
-  if @options.is_strict { _ = @insist_on_option(is_enter: false) }
+  if @options.is_strict { _ = @judge_typed_text(is_enter: false) }
 }
 
 // Fills in a value as though the user had accepted it, such as one that a form was saved with.
@@ -65,6 +66,23 @@ pub fn ComboBox.reset(edit self, text: Str = "") {
   @rejection = none
   @dismiss()
   @start_query(keeps_rows: false)
+}
+
+// Enter and Tab accept the highlighted option. With none, it depends on whether the box is strict.
+fn ComboBox.press_to_accept(edit self, is_enter: Bool) -> Outcome {
+  if @highlight is some(key) and @choose(key) { return :accepted }
+  if @options.is_strict { @insist_on_option(is_enter) } else { @accept_free_text(is_enter) }
+}
+
+fn ComboBox.accept_free_text(edit self, is_enter: Bool) -> Outcome {
+  // Tab only accepts a preview, and a second Enter mustn't turn an accepted option into free text.
+  if @showing == :typed and (not is_enter or @accepted is not none) {
+    @dismiss()
+    return :ignored
+  }
+
+  @accept(:free_text(@field.text))
+  :accepted
 }
 
 spec fn ComboBox.has_accepted(self, expected: Suggestion<T>?) -> Bool {

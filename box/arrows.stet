@@ -2,6 +2,15 @@
 
 part of combobox
 
+fn ComboBox.press_arrow(edit self, is_down: Bool) -> Outcome {
+  @is_checking = false
+  @open()
+  if not @is_open { return :ignored }
+  @page_empty_groups()
+  @move_highlight(is_down)
+  :handled
+}
+
 // The typed text lies between the last option and the first.
 fn ComboBox.move_highlight(edit self, is_down: Bool) {
   @may_complete = false

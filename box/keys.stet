@@ -9,7 +9,7 @@ pub type Outcome = ignored | handled | accepted
 
 pub fn ComboBox.press(edit self, key: Key) -> Outcome {
   spec is_strict_key = key is :enter | :tab and (old self).is_strict()
-  spec may_check = is_strict_key and (old self).has_text_to_check()
+  spec may_check = is_strict_key and old @showing != :preview and (old self).has_text_to_check()
 
   // A preview doesn't touch what was typed, and Escape restores it.
   claim if key is :up | :down | :escape { @typed == old @typed }
@@ -56,8 +56,13 @@ pub fn ComboBox.press(edit self, key: Key) -> Outcome {
   // No other key accepts or replaces a value.
   claim if result == :accepted { key is :enter | :tab } else { identical(@accepted, old @accepted) }
 
+  // A strict box judges the typed text instead, unless a preview was hiding it.
   claim if (old self).is_valid() and is_strict_key and old @highlight is none {
-    @has_judged_typed_text(old self)
+    if old @showing == :preview {
+      @has_judged_nothing(old self)
+    } else {
+      @has_judged_typed_text(old self)
+    }
   }
 
   claim if not is_strict_key and result != :accepted { @rejection == old @rejection }
@@ -65,26 +70,8 @@ pub fn ComboBox.press(edit self, key: Key) -> Outcome {
   claim if key == :escape and old @is_checking { result == :handled }
 
   match key {
-    :up | :down => {
-      @is_checking = false
-      @open()
-      if not @is_open { return :ignored }
-      @page_empty_groups()
-      @move_highlight(is_down: key == :down)
-    }
-    :enter | :tab => {
-      if @highlight is some(highlighted) and @choose(highlighted) { return :accepted }
-      if @options.is_strict { return @insist_on_option(is_enter: key == :enter) }
-
-      // A second Enter mustn't turn the option that the first accepted into plain text.
-      if @showing == :typed and (key == :tab or @accepted is not none) {
-        @dismiss()
-        return :ignored
-      }
-
-      @accept(:free_text(@field.text))
-      return :accepted
-    }
+    :up | :down => return @press_arrow(is_down: key == :down)
+    :enter | :tab => return @press_to_accept(is_enter: key == :enter)
     :escape => {
       if not @is_open and not @is_checking { return :ignored }
       @dismiss()

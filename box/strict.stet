@@ -2,16 +2,21 @@
 
 part of combobox
 
-// What a strict box does on Enter, Tab or leaving, when the user hasn't picked an option.
+// What Enter and Tab do in a strict box, when no option is highlighted.
 fn ComboBox.insist_on_option(edit self, is_enter: Bool) -> Outcome {
-  claim if (old self).is_valid() and @is_strict() and (not is_enter or old @highlight is none) {
-    @is_valid() and @has_judged_typed_text(old self)
-  }
+  if @showing != :preview { return @judge_typed_text(is_enter) }
 
-  // The previewed option was dropped, and the user can't see the typed text that would be checked.
-  if @showing == :preview {
-    @dismiss()
-    return :handled
+  // The previewed option was dropped, and the user can't see the typed text that would be judged.
+  @dismiss()
+  :handled
+}
+
+// Checks the typed text, or rejects it as too short, unless it's empty or accepted already.
+fn ComboBox.judge_typed_text(edit self, is_enter: Bool) -> Outcome {
+  claim if (old self).is_valid()
+      and @is_strict()
+      and (not is_enter or (old @showing != :preview and old @highlight is none)) {
+    @is_valid() and @has_judged_typed_text(old self)
   }
 
   if @accepted is not none or @typed.text.is_empty() {
@@ -28,6 +33,7 @@ fn ComboBox.start_check(edit self) {
   claim if (old self).is_valid()
       and @is_strict()
       and (old self).has_text_to_judge()
+      and old @showing != :preview
       and old @highlight is none {
     @is_valid()
   }
@@ -62,9 +68,7 @@ fn ComboBox.reject(edit self, reason: Rejection) {
 
 pub spec fn ComboBox.is_strict(self) -> Bool { @options.is_strict }
 
-spec fn ComboBox.has_text_to_judge(self) -> Bool {
-  @showing != :preview and @accepted is none and @typed.text != ""
-}
+spec fn ComboBox.has_text_to_judge(self) -> Bool { @accepted is none and @typed.text != "" }
 
 spec fn ComboBox.has_text_to_check(self) -> Bool {
   @has_text_to_judge() and unicode.grapheme_count(@typed.text) >= @options.min_length
@@ -72,11 +76,10 @@ spec fn ComboBox.has_text_to_check(self) -> Bool {
 
 // The typed text was checked, or else rejected as too short, unless there was none to judge.
 spec fn ComboBox.has_judged_typed_text(self, earlier: ComboBox<T>) -> Bool {
-  if not earlier.has_text_to_check() {
-    @keeps_text_and_value(earlier)
-      and identical(@groups, earlier.groups)
-      and not @is_checking
-      and @rejection == if earlier.has_text_to_judge() { :too_short } else { earlier.rejection }
+  if not earlier.has_text_to_judge() {
+    @has_judged_nothing(earlier)
+  } else if not earlier.has_text_to_check() {
+    @has_started_no_check(earlier) and @rejection == :too_short
   } else if @accepted is some(:option(option)) {
     is_trimmed_match(earlier.typed.text, option.text)
       and earlier.lists_as_current(option)
@@ -88,6 +91,14 @@ spec fn ComboBox.has_judged_typed_text(self, earlier: ComboBox<T>) -> Bool {
       and @has_only_retried(earlier)
       and @burst is none
   }
+}
+
+spec fn ComboBox.has_judged_nothing(self, earlier: ComboBox<T>) -> Bool {
+  @has_started_no_check(earlier) and @rejection == earlier.rejection
+}
+
+spec fn ComboBox.has_started_no_check(self, earlier: ComboBox<T>) -> Bool {
+  @keeps_text_and_value(earlier) and identical(@groups, earlier.groups) and not @is_checking
 }
 
 // The box is waiting, or has rejected the text for a reason that its groups bear out.
