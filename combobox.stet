@@ -87,7 +87,9 @@ pub type ComboBox<T: Owned> {
   // No group ever goes back to an older query.
   claim every pub method {
     if (old self).is_valid() {
-      @query_number >= old @query_number and @moved_on_from(old self)
+      @query_number >= old @query_number
+        and @groups.size == old @groups.size
+        and every index, group in old @groups { @groups[index].query_number >= group.query_number }
     }
   }
 
@@ -100,7 +102,12 @@ pub type ComboBox<T: Owned> {
 
   // Only results put options in a group, or say that its options are for another query.
   claim every pub method except [receive] {
-    if (old self).is_valid() { @keeps_or_forgets_options(old self) }
+    if (old self).is_valid() {
+      @groups.size == old @groups.size and every index, group in @groups {
+        group.differs_only_in_requests(old @groups[index])
+          or (group.suggestions.size == 0 and @query_number > old @query_number)
+      }
+    }
   }
 
   // Only an edit, a choice or a check changes the typed text or the accepted value.
@@ -217,16 +224,4 @@ spec fn ComboBox.is_consistent(self) -> Bool {
         and @highlights_if_listed(key)
         and if @may_complete { @has_completed_text() }
     }
-}
-
-spec fn ComboBox.moved_on_from(self, earlier: ComboBox<T>) -> Bool {
-  @groups.size == earlier.groups.size
-    and every index, group in earlier.groups { @groups[index].query_number >= group.query_number }
-}
-
-spec fn ComboBox.keeps_or_forgets_options(self, earlier: ComboBox<T>) -> Bool {
-  @groups.size == earlier.groups.size and every index, group in @groups {
-    group.differs_only_in_requests(earlier.groups[index])
-      or (group.suggestions.size == 0 and @query_number > earlier.query_number)
-  }
 }
