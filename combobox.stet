@@ -21,7 +21,7 @@ part box/requests
 part box/results
 
 import unicode
-import ./completion { is_match, lists_match, names_match }
+import ./completion { Candidates, lists_match, names_match }
 import ./field as fields
 import ./group as groups { Group, is_among, without_repeats }
 import ./navigation

@@ -7,6 +7,17 @@ import ./field { Edit, Field }
 import ./group { Group, OptionKey }
 import ./navigation
 
+// How an option's text compares with the typed text.
+internal type Fit =
+  | unrelated
+  // It begins with the typed text, and goes on with this.
+  | longer(Str)
+  // Its whole text is the typed text. Such an option is called a match.
+  | exact
+
+// The options that may complete the typed text.
+internal type Candidates = any_option | only_matches
+
 // Only typing at the end of the text invites a completion. The text is checked as well as the
 // cause, because some on-screen keyboards report a deletion as typing.
 internal fn is_invited(before: Field, change: Edit, after: Field) -> Bool {
@@ -29,9 +40,14 @@ fn looks_cut_short(before: Field, after: Field) -> Bool {
     and unicode.grapheme_count(after.text[before.start()..]) != 1
 }
 
-// Picks the option to complete the typed text with. A match beats one that only begins with that
-// text. Between equals, the highlighted one stays, or else the first wins.
-internal fn pick<T: Owned>(typed: Str, groups: [Group<T>], highlight: OptionKey?) -> OptionKey? {
+// Picks the candidate to complete the typed text with. A match beats a longer option. Between
+// equals, the highlighted one stays, or else the first wins.
+internal fn pick<T: Owned>(
+  typed: Str,
+  groups: [Group<T>],
+  highlight: OptionKey?,
+  candidates: Candidates,
+) -> OptionKey? {
   claim if highlight is some(key)
       and names_match(typed, groups, key)
       and groups[key.group].is_valid() {
@@ -44,11 +60,16 @@ internal fn pick<T: Owned>(typed: Str, groups: [Group<T>], highlight: OptionKey?
       and (result == highlight or names_first_match(typed, groups, key))
   }
 
-  var best: OptionKey? = none
-  if navigation.place_of(groups, highlight) is some((group, index))
-      and remainder(typed, groups[group].suggestions[index].text) is some(rest) {
-    if rest.is_empty() { return highlight }
-    best = highlight
+  claim if candidates == :only_matches and not lists_match(typed, groups) { result is none }
+
+  takes_longer = candidates == :any_option
+  var best_longer: OptionKey? = none
+  if navigation.place_of(groups, highlight) is some((group, index)) {
+    match fit(typed, groups[group].suggestions[index].text) {
+      :exact => return highlight
+      :longer(_) => if takes_longer { best_longer = highlight }
+      :unrelated => {}
+    }
   }
 
   for index, group in groups {
@@ -57,31 +78,34 @@ internal fn pick<T: Owned>(typed: Str, groups: [Group<T>], highlight: OptionKey?
     for at, suggestion in group.suggestions {
       invariant every earlier in group.suggestions[..at] { not is_match(typed, earlier.text) }
 
-      rest = remainder(typed, suggestion.text) else continue
-      if rest.is_empty() { return OptionKey { group: index, id: suggestion.id } }
-      if best is none { best = OptionKey { group: index, id: suggestion.id } }
+      match fit(typed, suggestion.text) {
+        :exact => return OptionKey { group: index, id: suggestion.id }
+        :longer(_) => if takes_longer and best_longer is none {
+          best_longer = OptionKey { group: index, id: suggestion.id }
+        }
+        :unrelated => {}
+      }
     }
   }
 
-  best
+  best_longer
 }
 
-// Returns the rest of a suggestion that begins with the typed text. It compares whole graphemes, so
-// that the rest never starts with an accent that would attach itself to what was typed.
-internal fn remainder(typed: Str, suggestion: Str) -> Str? {
-  from suggestion
-  claim if result is some(rest) { suggestion.ends_with(rest) }
+// This alone decides what a match is. It compares whole graphemes, so that the rest of a longer
+// option never starts with an accent that would attach itself to what was typed.
+internal fn fit(typed: Str, option: Str) -> Fit {
+  from option
+  claim if result is :longer(rest) { not rest.is_empty() and option.ends_with(rest) }
 
-  var offered = unicode.graphemes(suggestion)
+  var offered = unicode.graphemes(option)
   for grapheme in unicode.graphemes(typed) {
-    if not looks_alike(grapheme, try offered.next()) { return none }
+    if not looks_alike(grapheme, offered.next() else return :unrelated) { return :unrelated }
   }
 
-  offered.rest
+  if offered.rest.is_empty() { :exact } else { :longer(offered.rest) }
 }
 
-// An option matches if it would complete the typed text with nothing left to add.
-internal fn is_match(typed: Str, option: Str) -> Bool { remainder(typed, option) == "" }
+internal fn is_match(typed: Str, option: Str) -> Bool { fit(typed, option) is :exact }
 
 // Case doesn't count, and nor does whether an accent is a character of its own.
 fn looks_alike(a: Str, b: Str) -> Bool {

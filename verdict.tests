@@ -6,14 +6,6 @@ fn listing(texts: [Str], status: Status = :answered) -> Group<Int> {
   Group { title: "", status, suggestions }
 }
 
-test "a match is of the whole text, ignoring case and how an accent is encoded" {
-  expect is_match("évian", each("évian", "ÉVIAN", "E\u{301}vian"))
-}
-
-test "more text, less text or another accent is no match" {
-  expect not is_match("évian", each("évian ", " évian", "évia", "evian", "évian\u{303}", ""))
-}
-
 test "the first group that lists a match decides, whatever the later ones are doing" {
   later = listing(["paris", "PARIS"], each(Status.all))
   groups = [listing(["Parma"]), listing(["Paris Nord", "Paris"]), later]

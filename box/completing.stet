@@ -4,10 +4,8 @@ part of combobox
 
 fn ComboBox.complete_with_best(edit self, was_highlighted: OptionKey?) {
   if not @may_complete { return }
-  key = completion.pick(@typed.text, @groups, was_highlighted) else return
-
-  // The user has seen a match win, and may be about to accept it, so no longer option stands in.
-  if @has_matched and @find(key) is some(best) and not is_match(@typed.text, best.text) { return }
+  candidates = if @has_matched { Candidates.only_matches } else { :any_option }
+  key = completion.pick(@typed.text, @groups, was_highlighted, candidates) else return
   @complete_with(key)
 }
 
@@ -15,9 +13,15 @@ fn ComboBox.complete_with_best(edit self, was_highlighted: OptionKey?) {
 fn ComboBox.complete_with(edit self, key: OptionKey) {
   if not @may_complete { return }
   suggestion = @find(key) else return
-  rest = completion.remainder(@typed.text, suggestion.text) else return
-  @field = completion.completed(@typed.text, rest)
-  if @field.text.size == @typed.text.size { @has_matched = true }
+  match completion.fit(@typed.text, suggestion.text) {
+    :unrelated => return
+    :longer(rest) => @field = completion.completed(@typed.text, rest)
+    :exact => {
+      @field = Field.with_caret_at_end(@typed.text)
+      @has_matched = true
+    }
+  }
+
   @showing = :completion
   @highlight = key
 }
