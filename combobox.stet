@@ -21,7 +21,7 @@ part box/requests
 part box/results
 
 import unicode
-import ./completion { Candidates, lists_match, names_match }
+import ./completion { Completer, lists_match, names_match }
 import ./field as fields
 import ./group as groups { Group, is_among, without_repeats }
 import ./navigation
@@ -72,11 +72,7 @@ pub type ComboBox<T: Owned> {
   pub readonly rejection: Rejection? = none,
   // The option that the preview is of. Unlike the highlight, it's kept while it isn't listed.
   previewed: OptionKey? = none,
-  // Whether the user's last action was to type at the end of the text. Moving the caret in a
-  // completion can be undone, so it only counts as an action once an answer has been taken.
-  may_complete: Bool = false,
-  // Whether a match has completed the text since the last edit.
-  has_matched: Bool = false,
+  completer: Completer = :stopped,
   query_number: Size = 0,
   burst: Burst? = none,
 }
@@ -146,12 +142,12 @@ pub type ComboBox<T: Owned> {
 
   // Once completion has stopped, only an edit can allow it again.
   claim every pub method except [apply] {
-    if (old self).is_valid() and not old @may_complete { @is_done_completing() }
+    if (old self).is_valid() and old @completer == :stopped { @is_done_completing() }
   }
 
-  // Only an edit makes the box forget that a match has won.
+  // Once a match has won, only an edit can let a longer option be picked again.
   claim every pub method except [apply] {
-    if old @has_matched { @has_matched }
+    if (old self).bars_longer_options() { @bars_longer_options() }
   }
 
   // A strict box stays strict, and only the program can give it free text.
@@ -207,21 +203,22 @@ spec fn ComboBox.is_consistent(self) -> Bool {
         and @accepted is none
         and @showing == :typed
         and @highlight is none
-        and not @may_complete
+        and @completer == :stopped
     })
     and (if @rejection is not none { @is_strict() and @accepted is none })
     and (if @highlight is some(key) { @is_listed(key) })
     and (if not @is_open {
-      @showing == :typed and @highlight is none and not @may_complete
+      @showing == :typed and @highlight is none and @completer == :stopped
     })
     and (if @accepted is some(:option(option)) { option.text == @typed.text })
     and (if @accepted is some(:free_text(text)) { text == @typed.text })
     and (if @showing != :preview { @previewed is none })
     and match @showing {
-      :typed => @field == @typed
-      :completion => @may_complete and @has_completed_text() and @selects_only_added_text()
+      :typed => @field == @typed and @completer is :stopped | :active(_)
+      :completion =>
+        @completer is :active(_) and @has_completed_text() and @selects_only_added_text()
       :preview => @previewed is some(key)
         and @highlights_if_listed(key)
-        and if @may_complete { @has_completed_text() }
+        and (@completer == :stopped or (@completer is :paused(_) and @has_completed_text()))
     }
 }

@@ -18,6 +18,35 @@ internal type Fit =
 // The options that may complete the typed text.
 internal type Candidates = any_option | only_matches
 
+// All that the box remembers about completing. Each edit replaces it, and until the next edit only
+// the methods below change it.
+internal type Completer =
+  // Nothing completes the text. The last edit didn't invite that, or the user has moved on.
+  | stopped
+  // Results may complete the text, or replace its completion.
+  | active(Candidates)
+  // The caret has moved in a completion, which is now a preview. A later move may still undo that.
+  | paused(Candidates)
+
+internal fn Completer.after_edit(is_invited: Bool) -> Completer {
+  if is_invited { :active(:any_option) } else { :stopped }
+}
+
+// The user has seen a match win, and may be about to accept it, so no longer option stands in.
+internal fn Completer.keep_to_matches(edit self) {
+  if self is :active(_) { self = :active(:only_matches) }
+}
+
+internal fn Completer.pause(edit self) {
+  if self is :active(candidates) { self = :paused(candidates) }
+}
+
+internal fn Completer.resume(edit self) {
+  if self is :paused(candidates) { self = :active(candidates) }
+}
+
+internal fn Completer.stop(edit self) { self = :stopped }
+
 // Only typing at the end of the text invites a completion. The text is checked as well as the
 // cause, because some on-screen keyboards report a deletion as typing.
 internal fn is_invited(before: Field, change: Edit, after: Field) -> Bool {
@@ -117,6 +146,11 @@ fn looks_alike(a: Str, b: Str) -> Bool {
 internal fn completed(typed: Str, rest: Str) -> Field {
   text = typed + rest
   Field { anchor: typed.size, caret: text.size, text }
+}
+
+// The options that could be picked, now or once a pause is over.
+internal spec fn Completer.candidates(self) -> Candidates? {
+  if self is :active(candidates) | :paused(candidates) { candidates } else { none }
 }
 
 internal spec fn lists_match<T: Owned>(typed: Str, groups: [Group<T>]) -> Bool {

@@ -210,7 +210,7 @@ pub fn match_then_receive(
   }
 
   for event in events {
-    invariant box.is_valid() and box.remembers_match()
+    invariant box.is_valid() and box.bars_longer_options()
 
     handle(edit box, event)
   }

@@ -13,7 +13,7 @@ fn ComboBox.press_arrow(edit self, is_down: Bool) -> Outcome {
 
 // The typed text lies between the last option and the first.
 fn ComboBox.move_highlight(edit self, is_down: Bool) {
-  @may_complete = false
+  @completer.stop()
   place = if is_down {
     navigation.next(@groups, @highlight) else @place_to_wait_at()
   } else {

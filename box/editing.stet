@@ -58,11 +58,14 @@ pub fn ComboBox.apply(edit self, change: Edit, now: MonotonicTime) {
   // If the edit leaves a listed option's whole name, no longer option adds to it.
   spec is_edit = not is_echo(old @field, expected) and not is_caret_move(old @field, change)
   claim if (old self).is_valid() and is_edit and lists_match(expected.text, old @groups) {
-    @field.text == expected.text and if @may_complete { @completes_with_match() }
+    @field.text == expected.text and if @completer != :stopped { @completes_with_match() }
   }
 
   // Of several matches, the one that was highlighted stays.
-  claim if (old self).is_valid() and is_edit and @may_complete and old @highlight is some(key) {
+  claim if (old self).is_valid()
+      and is_edit
+      and @completer != :stopped
+      and old @highlight is some(key) {
     if names_match(expected.text, old @groups, key) { @highlight == key }
   }
 
@@ -84,10 +87,10 @@ pub fn ComboBox.apply(edit self, change: Edit, now: MonotonicTime) {
     @burst = if is_long_enough { Burst { first: @burst?.first else now, last: now } } else { none }
   }
 
-  @may_complete =
+  @completer = Completer.after_edit(
     @options.completes_inline and is_long_enough and completion.is_invited(@field, change, edited)
+  )
 
-  @has_matched = false
   was_highlighted = @highlight
   @typed = edited
   @show_typed()
@@ -114,24 +117,14 @@ pub fn ComboBox.select(edit self, anchor: Int, caret: Int) -> Bool {
   true
 }
 
-// Moving the caret isn't typing, so it turns a completion into a preview that Escape can undo.
-// Putting the selection back makes it that completion again.
 fn ComboBox.move_caret(edit self, take moved: Field) {
   if moved == @field { return }
   @field = moved
-  if @showing == :typed {
-    @typed = @field
-    @may_complete = false
-  } else if @may_complete
-      and @field.start() == @typed.text.size
-      and @field.end() == @field.text.size {
-    // Text widgets may echo a selection in several steps, and may lose its direction.
-    @field = Field { text: @field.text, anchor: @field.start(), caret: @field.end() }
-    @showing = :completion
-    @previewed = none
-  } else if @showing == :completion {
-    @showing = :preview
-    @previewed = @highlight
+  if @showing == :typed { @typed = @field }
+  if @showing == :completion or @completer is :paused(_) {
+    @pause_or_resume_completion()
+  } else {
+    @completer.stop()
   }
 }
 
@@ -170,12 +163,15 @@ spec fn is_cut_short(before: Field, text: Str) -> Bool {
     and (text.size <= start or unicode.grapheme_count(text[start..]) != 1)
 }
 
-// Apart from requests, all that differs is the selection, and whether that makes this a preview.
+// Apart from requests, all that differs is the selection, and whether that pauses the completion.
 pub spec fn ComboBox.differs_only_in_selection(self, earlier: ComboBox<T>) -> Bool {
-  @field.text == earlier.field.text and @differs_only_in_requests(ComboBox {
-    ..earlier,
-    field: @field,
-    showing: @showing,
-    previewed: @previewed,
-  })
+  @field.text == earlier.field.text
+    and @completer.candidates() == earlier.completer.candidates()
+    and @differs_only_in_requests(ComboBox {
+      ..earlier,
+      field: @field,
+      showing: @showing,
+      previewed: @previewed,
+      completer: @completer,
+    })
 }

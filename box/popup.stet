@@ -27,7 +27,7 @@ pub fn ComboBox.close(edit self) {
 // Restores what was typed and cancels any check, whether or not there's a popup to close.
 fn ComboBox.dismiss(edit self) {
   @show_typed()
-  @may_complete = false
+  @completer.stop()
   @is_open = false
   @is_checking = false
   @burst = none

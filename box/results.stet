@@ -52,7 +52,7 @@ pub fn ComboBox.receive(edit self, request: Request, take batch: Batch<T>) -> Bo
   // Where that leaves them a choice, they complete with a match if there is one.
   claim if (old self).is_valid()
       and result
-      and @may_complete
+      and @completer != :stopped
       and lists_match(@typed.text, @groups) {
     (old @highlight is some(key) and @is_listed(key)) or @completes_with_match()
   }
@@ -107,7 +107,7 @@ fn ComboBox.follow_highlight(edit self) {
     @highlight = if @find(key) is none { none } else { key }
 
     // If this preview was a completion, the new list may not bear that out, so there's no way back.
-    @may_complete = false
+    @completer.stop()
     return
   }
 

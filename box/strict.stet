@@ -40,7 +40,7 @@ fn ComboBox.start_check(edit self) {
 
   @is_checking = true
   @rejection = none
-  @may_complete = false
+  @completer.stop()
   @burst = none
   @retry_failed()
   @advance_check()
