@@ -5,68 +5,65 @@ part of combobox
 // Takes an edit that the user made to the field as it was shown. What's left of a preview or a
 // completion then counts as typed, unless a widget has only moved the caret in it.
 pub fn ComboBox.apply(edit self, change: Edit, now: MonotonicTime) {
+  // A change is exactly one of an echo, a move of the caret and an edit.
   spec expected = (old @field).edited(change)
+  spec is_echoed = is_echo(old @field, expected)
+  spec is_move = not is_echoed and is_caret_move(old @field, change)
+  spec is_edit = not is_echoed and not is_move
 
-  claim if is_echo(old @field, expected) {
-    identical(self, old self)
-  } else if not is_caret_move(old @field, change) {
-    @typed == expected
-  } else if (old self).holds_completion() {
-    if @showing == :completion { is_echo(expected, @field) } else { @field == expected }
-  } else {
-    @field == expected and @is_done_completing()
+  claim if is_echoed { identical(self, old self) }
+
+  // A move shows the new selection, cancels no check, and stops any completion that's yet to come.
+  claim if is_move {
+    @is_checking == old @is_checking
+      and if (old self).holds_completion() {
+        if @showing == :completion { is_echo(expected, @field) } else { @field == expected }
+      } else {
+        @field == expected and @is_done_completing()
+      }
   }
 
   // Text that the user didn't enter never counts as typed, and doesn't open the popup.
-  claim if (old self).is_valid() and is_caret_move(old @field, change) {
+  claim if is_move and (old self).is_valid() {
     @typed.text == old @typed.text
       and @is_open == old @is_open
       and @highlight == old @highlight
       and if old @showing != :typed { @typed == old @typed }
   }
 
-  // An edit ends a preview. An echo or a move of the caret doesn't, unless it restores a
-  // completion.
-  claim if (old self).is_valid() and old @previewed is some(key) {
-    if is_echo(old @field, expected) or is_caret_move(old @field, change) {
-      @is_previewing(key) or ((old self).holds_completion() and @showing == :completion)
-    } else {
-      @showing != :preview
-    }
+  // A move only ends a preview by restoring a completion.
+  claim if is_move and (old self).is_valid() and old @previewed is some(key) {
+    @is_previewing(key) or ((old self).holds_completion() and @showing == :completion)
   }
 
-  // What was accepted counts for exactly as long as the text stays the same.
-  claim if @typed.text == old @typed.text { identical(@accepted, old @accepted) }
-  claim if (old self).is_valid() and @typed.text != old @typed.text { @accepted is none }
-
-  // So does a rejection. An edit cancels a check, and an echo or a move of the caret doesn't.
-  claim if (old self).is_valid() {
-    @rejection == if @typed.text == old @typed.text { old @rejection } else { none }
+  // An edit counts as typed, ends a preview and cancels a check.
+  claim if is_edit {
+    @typed == expected and @showing != :preview and not @is_checking
   }
-
-  claim @is_checking
-    == (old @is_checking and (is_echo(old @field, expected) or is_caret_move(old @field, change)))
 
   // Deleting text never triggers completion, whatever the edit calls itself.
-  spec moves_in_completion = (old self).holds_completion() and is_caret_move(old @field, change)
-  claim if not is_echo(old @field, expected)
-      and not moves_in_completion
-      and is_deletion(old @field, change) {
+  claim if is_edit and is_deletion(old @field, change) {
     @field == expected and @is_done_completing()
   }
 
   // If the edit leaves a listed option's whole name, no longer option adds to it.
-  spec is_edit = not is_echo(old @field, expected) and not is_caret_move(old @field, change)
-  claim if (old self).is_valid() and is_edit and lists_match(expected.text, old @groups) {
+  claim if is_edit and (old self).is_valid() and lists_match(expected.text, old @groups) {
     @field.text == expected.text and if @completer != :stopped { @completes_with_match() }
   }
 
   // Of several matches, the one that was highlighted stays.
-  claim if (old self).is_valid()
-      and is_edit
-      and @completer != :stopped
-      and old @highlight is some(key) {
-    if names_match(expected.text, old @groups, key) { @highlight == key }
+  claim if is_edit and (old self).is_valid() and old @highlight is some(key) {
+    if @completer != :stopped and names_match(expected.text, old @groups, key) { @highlight == key }
+  }
+
+  // Whatever the change, a value or a rejection counts for exactly as long as the text is the same.
+  claim if @typed.text == old @typed.text { identical(@accepted, old @accepted) }
+  claim if (old self).is_valid() {
+    if @typed.text == old @typed.text {
+      @rejection == old @rejection
+    } else {
+      @accepted is none and @rejection is none
+    }
   }
 
   edited = @field.edited(change)
@@ -102,7 +99,6 @@ pub fn ComboBox.apply(edit self, change: Edit, now: MonotonicTime) {
 // Takes a selection that the user made with a pointer or in a text widget. Returns false, and
 // changes nothing, if an offset is outside the field's text or inside a code point.
 pub fn ComboBox.select(edit self, anchor: Int, caret: Int) -> Bool {
-  claim if (old self).is_valid() { @typed.text == old @typed.text }
   claim if old @showing != :typed { @typed == old @typed }
   claim result == ((old @field.text).is_boundary(anchor) and (old @field.text).is_boundary(caret))
   claim @field.text == old @field.text and @highlight == old @highlight
