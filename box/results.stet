@@ -18,31 +18,12 @@ pub fn ComboBox.receive(edit self, request: Request, take batch: Batch<T>) -> Bo
     result
   }
 
-  claim if result and not @passed_check(old self) {
-    @groups[request.group].query_number == request.query_number
+  // A later page is only taken in its turn, and an answer that's refused changes nothing.
+  claim if result and request.page_index > 0 {
+    request.query_number == before.query_number and request.page_index == before.page_count
   }
 
   claim if not result { identical(self, old self) }
-
-  // A first page is then all that the group lists. A later one is added to its own query's.
-  claim if result
-      and not @passed_check(old self)
-      and (old self).is_valid()
-      and request.page_index == 0 {
-    identical(@groups[request.group].suggestions, without_repeats(old batch.suggestions))
-  }
-
-  claim if result and request.page_index > 0 {
-    request.query_number == before.query_number
-      and request.page_index == before.page_count
-      and (@passed_check(old self)
-        or identical(
-          @groups[request.group].suggestions,
-          without_repeats(before.suggestions + old batch.suggestions),
-        ))
-  }
-
-  claim @passed_check(old self) or @leaves_other_groups(old self, request.group)
 
   // Late results never move the highlight off an option that is still listed.
   claim if (old self).is_valid() and old @highlight is some(key) and @is_listed(key) {
@@ -62,33 +43,19 @@ pub fn ComboBox.receive(edit self, request: Request, take batch: Batch<T>) -> Bo
     @highlight == old @highlight
   }
 
-  // They can change a completion, but nothing that the user did.
-  claim if not @passed_check(old self) {
-    @keeps_text_and_value(old self) and @is_open == old @is_open
-  }
-
+  // They never change a preview, though one that was a completion can't become one again.
   claim if (old self).is_valid() and old @showing == :preview {
     @field == old @field and @showing == :preview and if result { @is_done_completing() }
   }
 
-  // Once completion has stopped, as it does after a deletion, they can't touch the field at all.
-  claim if (old self).is_valid()
-      and (old self).is_done_completing()
-      and not @passed_check(old self) {
-    @field == old @field and @showing == old @showing
-  }
-
-  // A check only accepts a match that was sent for the current query, in this batch or before.
-  claim if (old self).is_valid() and @passed_check(old self) {
-    not @is_open
-      and @accepted is some(:option(option))
-      and is_trimmed_match(old @typed.text, option.text)
-      and ((old self).lists_as_current(option)
-        or ((old self).is_current(request) and is_among(option, old batch.suggestions)))
-  }
-
-  claim if (old self).is_valid() and old @is_checking and not @passed_check(old self) {
-    @shows_verdict()
+  // The other rules have one exception: a check that accepts starts the box over, as a click does.
+  claim if @passed_check(old self) {
+    if (old self).is_valid() { @has_accepted_current_match(old self, request, old batch) }
+  } else {
+    (if result { @has_stored(old self, request, old batch) })
+      and @leaves_other_groups(old self, request.group)
+      and @keeps_what_user_did(old self)
+      and if (old self).is_valid() and old @is_checking { @shows_verdict() }
   }
 
   edit group = @groups[request.group]
@@ -134,6 +101,28 @@ pub fn ComboBox.find(self, key: OptionKey) -> read Suggestion<T>? {
 
   group = try @groups.get(key.group)
   group.suggestions[try group.find(key.id)]
+}
+
+// A first page is all that the group then lists. A later one is added to its own query's.
+spec fn ComboBox.has_stored(self, earlier: ComboBox<T>, request: Request, batch: Batch<T>) -> Bool {
+  if not @lists_results_for(request) or request.group >= earlier.groups.size { return false }
+  listed = @groups[request.group].suggestions
+  earlier_pages = earlier.groups[request.group].suggestions
+  if request.page_index > 0 {
+    identical(listed, without_repeats(earlier_pages + batch.suggestions))
+  } else {
+    not earlier.is_valid() or identical(listed, without_repeats(batch.suggestions))
+  }
+}
+
+// Results can change a completion, but nothing that the user did. Once completion has stopped, as
+// it does after a deletion, they can't touch the field at all.
+spec fn ComboBox.keeps_what_user_did(self, earlier: ComboBox<T>) -> Bool {
+  @keeps_text_and_value(earlier)
+    and @is_open == earlier.is_open
+    and if earlier.is_valid() and earlier.is_done_completing() {
+      @field == earlier.field and @showing == earlier.showing
+    }
 }
 
 pub spec fn ComboBox.is_listed(self, key: OptionKey) -> Bool {

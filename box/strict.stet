@@ -114,3 +114,17 @@ spec fn ComboBox.shows_verdict(self) -> Bool {
 spec fn ComboBox.passed_check(self, earlier: ComboBox<T>) -> Bool {
   earlier.is_checking and @accepted is not none
 }
+
+// A check only accepts a match that was sent for the current query, in this batch or before.
+spec fn ComboBox.has_accepted_current_match(
+  self,
+  earlier: ComboBox<T>,
+  request: Request,
+  batch: Batch<T>,
+) -> Bool {
+  not @is_open
+    and @accepted is some(:option(option))
+    and is_trimmed_match(earlier.typed.text, option.text)
+    and (earlier.lists_as_current(option)
+      or (earlier.is_current(request) and is_among(option, batch.suggestions)))
+}
