@@ -25,6 +25,13 @@ pub type Event =
 
 pub type Step = change(Edit, MonotonicTime) | other(Event)
 
+fn take_step(edit box: ComboBox<Text>, step: Step) {
+  match step {
+    :change(change, now) => box.apply(change, now)
+    :other(event) => handle(edit box, event)
+  }
+}
+
 fn handle(edit box: ComboBox<Text>, event: Event) {
   match event {
     :key(key) => _ = box.press(key)
@@ -62,10 +69,7 @@ pub fn takes_older_after_newer(
   for step in steps {
     invariant box.is_valid() and box.could_have_sent(newer) and box.lists_nothing_older_than(newer)
 
-    match step {
-      :change(change, now) => box.apply(change, now)
-      :other(event) => handle(edit box, event)
-    }
+    take_step(edit box, step)
   }
 
   box.receive(older, batch)
@@ -81,10 +85,7 @@ pub fn fail_then_run(edit box: ComboBox<Text>, request: Request, steps: [Step]) 
   for step in steps {
     invariant box.is_valid() and box.could_have_sent(request) and box.has_stopped_awaiting(request)
 
-    match step {
-      :change(change, now) => box.apply(change, now)
-      :other(event) => handle(edit box, event)
-    }
+    take_step(edit box, step)
   }
 }
 
@@ -107,10 +108,7 @@ pub fn run_session(
       any earlier in steps[..at] { delivers(earlier, box, group, suggestion) }
     }
 
-    match step {
-      :change(change, now) => box.apply(change, now)
-      :other(event) => handle(edit box, event)
-    }
+    take_step(edit box, step)
   }
 
   box
@@ -128,8 +126,8 @@ spec fn delivers(
     and is_among(suggestion, batch.suggestions)
 }
 
-// After a deletion, nothing is completed until the next edit, whatever results arrive. But a report
-// that only moves the caret in a completion has deleted nothing, whatever it calls itself.
+// After a deletion, nothing is completed until the next edit, whatever results arrive. But an echo,
+// or a report that only moves the caret in a completion, has deleted nothing, whatever its cause.
 pub fn delete_then_handle(
   edit box: ComboBox<Text>,
   deletion: Edit,
@@ -137,22 +135,21 @@ pub fn delete_then_handle(
   events: [Event],
 ) {
   proved require box.is_valid() and is_deletion(box.field, deletion)
+  spec is_echoed = is_echo(old box.field, (old box.field).edited(deletion))
   spec keeps_completion = (old box).holds_completion() and is_caret_move(old box.field, deletion)
-  claim if box.showing == :completion {
-    is_echo(old box.field, (old box.field).edited(deletion)) or keeps_completion
-  }
+  claim is_echoed or keeps_completion or box.showing != :completion
 
-  if box.field.edited(deletion).looks_like(box.field) { return }
   box.apply(deletion, now)
   for event in events {
-    invariant box.is_valid() and (keeps_completion or box.is_done_completing())
+    invariant box.is_valid() and (is_echoed or keeps_completion or box.is_done_completing())
 
     handle(edit box, event)
   }
 }
 
-// While the user then waits, the field stays exactly as the deletion left it. But a report that
-// only moves the caret has deleted nothing, so it lets a check or a completion go on.
+// While the user then waits, the field stays exactly as the deletion left it. An echo is exempt,
+// and so is a move of the caret that lets a check or a completion go on, since those delete
+// nothing.
 pub fn delete_then_wait(
   edit box: ComboBox<Text>,
   deletion: Edit,
@@ -161,17 +158,16 @@ pub fn delete_then_wait(
 ) {
   proved require box.is_valid() and is_deletion(box.field, deletion)
   spec left = (old box.field).edited(deletion)
-  spec keeps_check = old box.is_checking and is_caret_move(old box.field, deletion)
-  spec restores_completion =
-    is_caret_move(old box.field, deletion) and (old box).is_restored_by(left)
-  claim is_echo(old box.field, left) or keeps_check or restores_completion or box.field == left
+  spec is_exempt = is_echo(old box.field, left)
+    or (is_caret_move(old box.field, deletion)
+      and (old box.is_checking or (old box).is_restored_by(left)))
+  claim is_exempt or box.field == left
 
-  if box.field.edited(deletion).looks_like(box.field) { return }
   box.apply(deletion, now)
   for event in events {
     invariant box.is_valid()
-    invariant restores_completion or box.is_done_completing() or box.showing == :preview
-    invariant keeps_check or restores_completion or (box.field == left and not box.is_checking)
+    invariant is_exempt or (box.field == left and not box.is_checking)
+    invariant is_exempt or box.is_done_completing() or box.showing == :preview
 
     if event is :load_more(_) | :poll(_) | :answer(_, _) | :failure(_) { handle(edit box, event) }
   }
@@ -329,11 +325,7 @@ pub fn run_strict_session(options: Options, steps: [Step]) -> ComboBox<Text> {
   for step in steps {
     invariant box.is_valid() and box.is_strict() and box.accepted is not some(:free_text(_))
 
-    match step {
-      :change(change, now) => box.apply(change, now)
-      :other(:accept(:free_text(_))) => {}
-      :other(event) => handle(edit box, event)
-    }
+    if step is not :other(:accept(:free_text(_))) { take_step(edit box, step) }
   }
 
   box
@@ -373,11 +365,8 @@ pub fn run_without_check(edit box: ComboBox<Text>, steps: [Step]) {
     // An answer can only accept through a check, and none of these steps starts one.
     invariant box.is_valid() and not box.is_checking and box.accepted is none
 
-    match step {
-      :change(change, now) => box.apply(change, now)
-      :other(:key(:enter | :tab) | :leave | :choose(_) | :accept(_)) => {}
-      :other(event) => handle(edit box, event)
-    }
+    asks_to_accept = step is :other(:key(:enter | :tab) | :leave | :choose(_) | :accept(_))
+    if not asks_to_accept { take_step(edit box, step) }
   }
 }
 

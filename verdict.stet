@@ -58,6 +58,7 @@ internal spec fn is_verdict<T: Owned>(verdict: Verdict, typed: Str, groups: [Gro
 
 // Unlike completion, a check ignores white space at both ends of both texts.
 internal spec fn is_trimmed_match(typed: Str, option: Str) -> Bool {
+  // Few proofs need to look inside, and those of the box are much slower if they all do.
   opaque
 
   is_match(unicode.trim(typed), unicode.trim(option))
