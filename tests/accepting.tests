@@ -2,15 +2,8 @@ import ../combobox { Cause, Key, Suggestion }
 import ../helpers { parse_field }
 import ./driver { Driver }
 
-// The field shows "pa[ris]".
-fn completing() -> Driver {
-  var driver = Driver()
-  driver.answer(driver.ask("pa"), ["Paris", "Parma"])
-  driver
-}
-
 test "Enter and Tab accept the highlighted option, in its own spelling" {
-  var driver = completing()
+  var driver = Driver.completing()
   expect driver.accepted() is none
   expect driver.box.press(each(Key.enter, Key.tab)) == :accepted
   expect driver.accepted() == "<Paris>" and driver.field() == "Paris|"
@@ -18,7 +11,7 @@ test "Enter and Tab accept the highlighted option, in its own spelling" {
 }
 
 test "with nothing highlighted, Enter accepts the text and Tab just closes the popup" {
-  var driver = completing()
+  var driver = Driver.completing()
   driver.apply(:backspace)
   if each(true, false) {
     expect driver.box.press(:enter) == :accepted and driver.accepted() == "pa"
@@ -30,7 +23,7 @@ test "with nothing highlighted, Enter accepts the text and Tab just closes the p
 }
 
 test "a preview whose option was dropped is accepted as text" {
-  var driver = completing()
+  var driver = Driver.completing()
   late = driver.ask("r")
   driver.press(:down)
   driver.answer(late, ["Paris"])
@@ -38,24 +31,24 @@ test "a preview whose option was dropped is accepted as text" {
 }
 
 test "a second Enter is left for the form, and keeps the option" {
-  var driver = completing()
+  var driver = Driver.completing()
   driver.press(:enter)
   expect driver.box.press(:enter) == :ignored and driver.accepted() == "<Paris>"
 }
 
 test "a click accepts the row that was drawn, or nothing if it has gone" {
-  var driver = completing()
-  keys = driver.box.rows().filter_map(row => if row is :option(option) { option.key } else { none })
+  var driver = Driver.completing()
+  keys = driver.option_keys()
   driver.answer(driver.ask("r"), ["Parma", "Parnu"])
-  expect not driver.box.choose(keys[0]) and driver.accepted() is none
+  expect not driver.box.choose(keys[1]) and driver.accepted() is none
 
   // A browser takes the focus from the field before it reports the click.
   driver.box.close()
-  expect driver.box.choose(keys[1]) and driver.accepted() == "<Parma>"
+  expect driver.box.choose(keys[2]) and driver.accepted() == "<Parma>"
 }
 
 test "what was accepted lasts until the text changes" {
-  var driver = completing()
+  var driver = Driver.completing()
   late = driver.ask("r")
   driver.press(:enter)
   driver.answer(late, ["Parma"])
@@ -71,7 +64,7 @@ test "what was accepted lasts until the text changes" {
 }
 
 test "the caller can fill in a value, and clear it" {
-  var driver = completing()
+  var driver = Driver.completing()
   driver.box.accept(:option(Suggestion { id: "7", text: "Oslo", value: "<saved>" }))
   expect driver.accepted() == "<saved>" and driver.field() == "Oslo|" and not driver.box.is_open
   driver.box.reset()
@@ -79,7 +72,7 @@ test "the caller can fill in a value, and clear it" {
 }
 
 test "a widget's report of the accepted text doesn't reopen the popup, wherever its caret is" {
-  var driver = completing()
+  var driver = Driver.completing()
   driver.press(:enter)
   driver.apply(:native(parse_field("|Paris"), each(Cause.all)))
   expect not driver.box.is_open and driver.field() == "|Paris" and driver.accepted() == "<Paris>"

@@ -1,7 +1,7 @@
 // What a strict box's check asks for, what cancels it, and how long its rejection lasts.
-import ../combobox { Batch, Key, Options, Request }
+import ../combobox { Key, Options, Request }
 import ../helpers { parse_field }
-import ./driver { Driver, batch }
+import ./driver { Driver, batch, page }
 
 // Returns a box in which this key has started a check of "Paris", and its request.
 fn checking(key: Key) -> (Driver, Request) {
@@ -89,7 +89,7 @@ test "a first try's late failure doesn't reject the second check" {
 
 test "a check waits for a later page that's loading, and asks again for one that failed" {
   var driver = Driver.strict("Paris")
-  expect driver.box.receive(driver.wait()[0], Batch { ..batch(["Paris"]), next_page: "2" })
+  expect driver.box.receive(driver.wait()[0], page(["Paris"], "2"))
   driver.box.load_more(0)
   driver.press(:tab)
   driver.box.report_failure(driver.wait(0s)[0])

@@ -1,5 +1,5 @@
 // Drives a combo box as its caller would, through the public calls alone.
-import ../combobox { Batch, ComboBox, Edit, Key, Options, Request, Suggestion }
+import ../combobox { Batch, ComboBox, Edit, Key, OptionKey, Options, Request, Suggestion }
 import ../helpers { drawn }
 
 pub data Driver { box: ComboBox<Text>, now: MonotonicTime }
@@ -13,6 +13,27 @@ pub fn Driver.strict(pasted: Str, options: Options = Options {}) -> Driver {
   var driver = Driver(Options { ..options, is_strict: true })
   driver.apply(:paste(pasted))
   driver
+}
+
+// A box whose field shows "pa[ris]", with Le Parc, Paris and Parma listed.
+pub fn Driver.completing(options: Options = Options {}) -> Driver {
+  var driver = Driver(options)
+  driver.answer(driver.ask("pa"), ["Le Parc", "Paris", "Parma"])
+  expect driver.field() == "pa[ris]"
+  driver
+}
+
+// Returns a box whose preview of Parma was dropped by the answer for "pa", and the request for
+// "par", which is the typed text.
+pub fn with_parma_dropped(options: Options = Options {}) -> (Driver, Request) {
+  var driver = Driver(options)
+  driver.answer(driver.ask("p"), ["Paris", "Parma"])
+  pa = driver.ask("a")
+  par = driver.ask("r")
+  driver.press(:down)
+  driver.answer(pa, ["Paris", "Palermo"])
+  expect driver.field() == "Parma|" and driver.box.highlight is none
+  (driver, par)
 }
 
 pub fn Driver.apply(edit self, change: Edit) { @box.apply(change, @now) }
@@ -40,6 +61,9 @@ pub fn batch(texts: [Str]) -> Batch<Text> {
   Batch { suggestions: texts.map(text => Suggestion<Text> { id: text, text, value: "<{text}>" }) }
 }
 
+// A batch that has another page after it.
+pub fn page(texts: [Str], next_page: Str) -> Batch<Text> { Batch { ..batch(texts), next_page } }
+
 // Each pair is an option's id and its text, and its value names the id.
 pub fn batch_with_ids(pairs: [(Str, Str)]) -> Batch<Text> {
   Batch { suggestions: pairs.map(((id, text)) => Suggestion<Text> { id, text, value: "<{id}>" }) }
@@ -61,6 +85,11 @@ pub fn Driver.popup(self) -> Text {
   })
 
   lines.join(" ")
+}
+
+// The keys that clicks on the popup's options would pass to `choose`, from the top.
+pub fn Driver.option_keys(self) -> List<OptionKey> {
+  @box.rows().filter_map(row => if row is :option(option) { option.key } else { none })
 }
 
 // An option is drawn as its value, which is in angle brackets.

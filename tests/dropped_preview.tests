@@ -1,20 +1,7 @@
 // Late results drop the option that's being previewed, and later ones may list it again.
-import ../combobox { Batch, Cause, Key, Options, Request }
+import ../combobox { Cause, Key, Options }
 import ../helpers { parse_field }
-import ./driver { Driver, batch, batch_with_ids }
-
-// Returns a box whose preview of Parma was dropped by the answer for "pa", and the request for
-// "par".
-fn with_parma_dropped() -> (Driver, Request) {
-  var driver = Driver()
-  driver.answer(driver.ask("p"), ["Paris", "Parma"])
-  pa = driver.ask("a")
-  par = driver.ask("r")
-  driver.press(:down)
-  driver.answer(pa, ["Paris", "Palermo"])
-  expect driver.field() == "Parma|" and driver.box.highlight is none
-  (driver, par)
-}
+import ./driver { Driver, batch, batch_with_ids, page, with_parma_dropped }
 
 test "a previewed option that comes back is highlighted, and accepted as it's now listed" {
   (start, par) = with_parma_dropped()
@@ -33,7 +20,7 @@ test "a previewed option can come back renamed on a later page, after the caret 
   (start, par) = with_parma_dropped()
   var driver = start
   driver.press(:left)
-  expect driver.box.receive(par, Batch { ..batch(["Paris"]), next_page: "2" })
+  expect driver.box.receive(par, page(["Paris"], "2"))
   driver.box.load_more(0)
   expect driver.box.receive(driver.wait(0s)[0], batch_with_ids([("Parma", "Parma, Italy")]))
   expect driver.popup() == "Paris >Parma, Italy" and driver.field() == "Parm|a"

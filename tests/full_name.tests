@@ -1,7 +1,7 @@
 // An option whose whole text has been typed wins the completion over any that only begins with it.
-import ../combobox { Batch, Edit, Key, Options, Request }
+import ../combobox { Edit, Key, Options, Request }
 import ../helpers { parse_field }
-import ./driver { Driver, batch, batch_with_ids }
+import ./driver { Driver, batch_with_ids, page }
 
 fn with_pencil_and_pen(typed: Str, options: Options = Options {}) -> Driver {
   var driver = Driver(options)
@@ -41,7 +41,7 @@ test "the first match wins, in whichever group it is" {
 
 test "a match on a later page wins too" {
   var driver = Driver()
-  expect driver.box.receive(driver.ask("pe"), Batch { ..batch(["Pencil"]), next_page: "2" })
+  expect driver.box.receive(driver.ask("pe"), page(["Pencil"], "2"))
   driver.box.load_more(0)
   driver.answer(driver.wait(0s)[0], ["Pen"])
   driver.insert("n")

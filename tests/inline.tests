@@ -2,21 +2,14 @@ import ../combobox { Cause, Edit, Field, Options }
 import ../helpers { parse_field }
 import ./driver { Driver, batch }
 
-// The field shows "pa[ris]".
-fn completing() -> Driver {
-  var driver = Driver()
-  driver.answer(driver.ask("pa"), ["Le Parc", "Paris", "Parma"])
-  driver
-}
-
 test "the first option that begins with the typed text completes it" {
-  driver = completing()
+  driver = Driver.completing()
   expect driver.field() == "pa[ris]" and driver.box.typed.text == "pa"
   expect driver.popup() == "Le Parc >Paris Parma" and driver.box.showing == :completion
 }
 
 test "typing on completes at once from what's listed, and asks only for what was typed" {
-  var driver = completing()
+  var driver = Driver.completing()
   driver.insert("r")
   expect driver.field() == "par[is]"
   driver.insert("m")
@@ -28,7 +21,7 @@ test "typing on completes at once from what's listed, and asks only for what was
 }
 
 test "deleting a completion leaves the typed text, and asks for nothing" {
-  var driver = completing()
+  var driver = Driver.completing()
   driver.apply(each(Edit.backspace, Edit.delete, Edit.insert("")))
   expect driver.field() == "pa|" and driver.box.highlight is none and driver.wait().is_empty()
 }
@@ -44,14 +37,14 @@ test "results that follow a deletion don't complete, until the user types again"
 }
 
 test "a widget's deletion doesn't complete, even if it's reported as typing" {
-  var driver = completing()
+  var driver = Driver.completing()
   drawing = each("pa|", "p|")
   driver.apply(:native(parse_field(drawing), each(Cause.all)))
   expect driver.field() == drawing
 }
 
 test "nor does one that takes the end off a completion, and leaves some of what was selected" {
-  var driver = completing()
+  var driver = Driver.completing()
   driver.apply(:native(parse_field("pari|"), each(Cause.all)))
   expect driver.field() == "pari|" and driver.box.highlight is none
   driver.answer(driver.wait()[0], ["Paris"])
@@ -70,14 +63,14 @@ test "wherever a widget cuts a completion short, only typing its next character 
 }
 
 test "of a widget's other edits, only typing completes" {
-  var driver = completing()
+  var driver = Driver.completing()
   cause = each(Cause.all)
   driver.apply(:native(parse_field("par|"), cause))
   expect driver.field() == if cause == :typing { "par[is]" } else { "par|" }
 }
 
 test "pasting, or typing before the end, doesn't complete" {
-  var pasting = completing(), inserting = completing()
+  var pasting = Driver.completing(), inserting = Driver.completing()
   pasting.apply(:paste("r"))
   expect pasting.field() == "par|"
   inserting.apply(:native(parse_field("p|r"), :other))
@@ -86,7 +79,7 @@ test "pasting, or typing before the end, doesn't complete" {
 }
 
 test "a better option that arrives late doesn't take over the completion" {
-  var driver = completing()
+  var driver = Driver.completing()
   driver.answer(driver.ask("r"), ["Parish", "Paris"])
   expect driver.field() == "par[is]" and driver.popup() == "Parish >Paris"
   driver.insert("i")
@@ -94,7 +87,7 @@ test "a better option that arrives late doesn't take over the completion" {
 }
 
 test "a completion is replaced or withdrawn when its option is dropped" {
-  var driver = completing()
+  var driver = Driver.completing()
   driver.answer(driver.ask("r"), ["Parma"])
   expect driver.field() == "par[ma]"
   driver.answer(driver.ask("m"), ["Le Parme"])
@@ -102,20 +95,20 @@ test "a completion is replaced or withdrawn when its option is dropped" {
 }
 
 test "an option that's renamed keeps the highlight, though it may no longer complete" {
-  var driver = completing(), renamed = batch(["Parma", "Paris"])
+  var driver = Driver.completing(), renamed = batch(["Parma", "Paris"])
   renamed.suggestions[1].text = "Lutetia"
   expect driver.box.receive(driver.ask("r"), renamed)
   expect driver.field() == "par|" and driver.popup() == "Parma >Lutetia"
 }
 
 test "a widget's echo of the completion's selection changes nothing" {
-  var driver = completing()
+  var driver = Driver.completing()
   expect driver.box.select(2, 5) and driver.box.select(5, 2)
   expect driver.box.showing == :completion
 }
 
 test "moving the caret keeps the completed text, which Escape can still undo" {
-  var driver = completing()
+  var driver = Driver.completing()
   driver.press(:right)
   expect driver.field() == "paris|" and driver.popup() == "Le Parc >Paris Parma"
   driver.press(:escape)
@@ -123,7 +116,7 @@ test "moving the caret keeps the completed text, which Escape can still undo" {
 }
 
 test "Escape restores the typed text, and late results leave it alone" {
-  var driver = completing()
+  var driver = Driver.completing()
   late = driver.ask("r")
   if each(true, false) { driver.press(:down) }
   driver.press(:escape)
@@ -139,7 +132,7 @@ test "completion can be turned off" {
 }
 
 test "an edit that changes nothing doesn't turn a completion or a preview into typed text" {
-  var driver = completing()
+  var driver = Driver.completing()
   driver.apply(:native(driver.box.field, each(Cause.all)))
   expect driver.field() == "pa[ris]" and driver.box.typed.text == "pa"
   driver.press(:down)
@@ -149,7 +142,7 @@ test "an edit that changes nothing doesn't turn a completion or a preview into t
 }
 
 test "nor does a widget's echo that has lost the selection's direction" {
-  var driver = completing()
+  var driver = Driver.completing()
   driver.apply(:native(Field { text: "paris", anchor: 5, caret: 2 }, each(Cause.all)))
   expect driver.field() == "pa[ris]" and driver.box.typed.text == "pa"
   driver.press(:escape)
@@ -166,7 +159,7 @@ test "an echo of the selection that Escape restored doesn't reopen the popup" {
 }
 
 test "a widget that drops a completion's selection hasn't typed it, unless it says so" {
-  var driver = completing()
+  var driver = Driver.completing()
   cause = each(Cause.all)
   driver.apply(:native(parse_field("paris|"), cause))
   driver.press(:escape)

@@ -1,14 +1,6 @@
 // The focus leaves the field.
 import ../combobox { Key, Options }
-import ./driver { Driver, batch_with_ids }
-
-// The field shows "par[is]".
-fn completing(is_strict: Bool) -> Driver {
-  var driver = Driver(Options { is_strict })
-  driver.answer(driver.ask("par"), ["Paris"])
-  expect driver.field() == "par[is]"
-  driver
-}
+import ./driver { Driver, batch_with_ids, with_parma_dropped }
 
 test "leaving accepts the option that an arrow previewed" {
   var driver = Driver(Options { is_strict: each(false, true) })
@@ -19,7 +11,7 @@ test "leaving accepts the option that an arrow previewed" {
 }
 
 test "leaving accepts a completion in which the caret has moved" {
-  var driver = completing(is_strict: each(false, true))
+  var driver = Driver.completing(Options { is_strict: each(false, true) })
   driver.press(:right)
   driver.box.leave()
   expect driver.accepted() == "<Paris>" and driver.field() == "Paris|" and not driver.box.is_open
@@ -27,52 +19,47 @@ test "leaving accepts a completion in which the caret has moved" {
 
 test "leaving withdraws a completion that the user hasn't touched" {
   is_strict = each(false, true)
-  var driver = completing(is_strict)
+  var driver = Driver.completing(Options { is_strict })
   driver.box.leave()
   expect driver.status() == if is_strict { "no_match" } else { "undecided" }
-  expect driver.accepted() is none and driver.field() == "par|" and not driver.box.is_open
+  expect driver.accepted() is none and driver.field() == "pa|" and not driver.box.is_open
 }
 
 test "leaving doesn't accept an option that's highlighted but isn't previewed" {
-  var driver = completing(is_strict: each(false, true))
-  expect driver.box.receive(driver.ask("i"), batch_with_ids([("Paris", "Lutetia")]))
-  expect driver.popup() == ">Lutetia" and driver.field() == "pari|"
+  var driver = Driver.completing(Options { is_strict: each(false, true) })
+  expect driver.box.receive(driver.ask("r"), batch_with_ids([("Paris", "Lutetia")]))
+  expect driver.popup() == ">Lutetia" and driver.field() == "par|"
   driver.box.leave()
-  expect driver.accepted() is none and driver.field() == "pari|"
-}
-
-// The typed text is "pa", and one option is left.
-fn with_parma_dropped(is_strict: Bool, left: Str = "Pa") -> Driver {
-  var driver = Driver(Options { is_strict })
-  driver.answer(driver.ask("p"), ["Paris", "Parma"])
-  late = driver.ask("a")
-  driver.press(:down)
-  driver.answer(late, [left])
-  expect driver.field() == "Parma|"
-  driver
+  expect driver.accepted() is none and driver.field() == "par|"
 }
 
 test "leaving a preview whose option was dropped restores the typed text" {
-  var driver = with_parma_dropped(is_strict: false)
+  (start, par) = with_parma_dropped()
+  var driver = start
+  driver.answer(par, ["Par"])
   driver.box.leave()
-  expect driver.status() == "undecided" and driver.field() == "pa|" and not driver.box.is_open
+  expect driver.status() == "undecided" and driver.field() == "par|" and not driver.box.is_open
 }
 
 test "a strict box then checks that text" {
-  (left, status, field) = each(("Pa", "accepted <Pa>", "Pa|"), ("Pan", "no_match", "pa|"))
-  var driver = with_parma_dropped(is_strict: true, left: left)
+  (listed, status, field) = each(("Par", "accepted <Par>", "Par|"), ("Park", "no_match", "par|"))
+  (start, par) = with_parma_dropped(Options { is_strict: true })
+  var driver = start
+  driver.answer(par, [listed])
   driver.box.leave()
   expect driver.status() == status and driver.field() == field and not driver.box.is_open
 }
 
 test "in a strict box, Enter and Tab only restore it, and are handled as Escape is" {
-  var driver = with_parma_dropped(is_strict: true)
+  (start, par) = with_parma_dropped(Options { is_strict: true })
+  var driver = start
+  driver.answer(par, ["Par"])
   expect driver.box.press(each(Key.enter, Key.tab)) == :handled
-  expect driver.status() == "undecided" and driver.field() == "pa|" and not driver.box.is_open
+  expect driver.status() == "undecided" and driver.field() == "par|" and not driver.box.is_open
 }
 
 test "leaving keeps the value that was accepted" {
-  var driver = completing(is_strict: each(false, true))
+  var driver = Driver.completing(Options { is_strict: each(false, true) })
   driver.press(:tab)
   driver.box.leave()
   expect driver.accepted() == "<Paris>" and driver.wait().is_empty()
@@ -101,7 +88,7 @@ test "a click that's reported after leaving has accepted a preview finds its row
   var driver = Driver()
   driver.apply(:paste("pa"))
   driver.answer(driver.wait()[0], ["Paris", "Parma"])
-  keys = driver.box.rows().filter_map(row => if row is :option(option) { option.key } else { none })
+  keys = driver.option_keys()
   driver.press(:down)
   driver.box.leave()
   expect driver.accepted() == "<Paris>"

@@ -1,15 +1,7 @@
 // The caret moves in a completion, which makes it a preview, and a later move may undo that.
-import ../combobox { Cause, Field, Key, Request }
+import ../combobox { Cause, Field, Key }
 import ../helpers { parse_field }
 import ./driver { Driver, batch }
-
-// The field shows "pa[ris]", from the answer for "p". Returns the request for "pa" too.
-fn completing() -> (Driver, Request) {
-  var driver = Driver()
-  driver.answer(driver.ask("p"), ["Paris"])
-  pa = driver.ask("a")
-  (driver, pa)
-}
 
 test "a completion that a widget echoes in two steps isn't accepted by leaving" {
   (first, anchor, caret) = each(("paris|", 2, 5), ("|paris", 5, 2))
@@ -36,20 +28,20 @@ test "without the second step, it's a preview" {
 }
 
 test "results can replace a completion whose selection was put back" {
-  (start, pa) = completing()
-  var driver = start
+  var driver = Driver.completing()
+  par = driver.ask("r")
   driver.press(:end)
-  expect driver.box.select(2, 5)
-  driver.answer(pa, ["Parma"])
-  expect driver.field() == "pa[rma]"
+  expect driver.box.select(3, 5)
+  driver.answer(par, ["Parma"])
+  expect driver.field() == "par[ma]"
 }
 
 test "it stays a preview if the box has taken an answer in between" {
-  (start, pa) = completing()
-  var driver = start
+  var driver = Driver.completing()
+  par = driver.ask("r")
   driver.press(:end)
-  driver.answer(pa, ["Paris"])
-  expect driver.box.select(2, 5) and driver.box.showing == :preview
+  driver.answer(par, ["Paris"])
+  expect driver.box.select(3, 5) and driver.box.showing == :preview
   driver.box.leave()
   expect driver.accepted() == "<Paris>"
 }

@@ -1,7 +1,5 @@
-import ../combobox { Batch, Key, Options, Request }
-import ./driver { Driver, batch }
-
-fn page(texts: [Str], next_page: Str) -> Batch<Text> { Batch { ..batch(texts), next_page } }
+import ../combobox { Key, Options, Request }
+import ./driver { Driver, page }
 
 // Returns a box that lists one page, and the request that it answered.
 fn with_first_page() -> (Driver, Request) {

@@ -1,6 +1,6 @@
 // What Enter and Tab do in a strict box, and the verdicts of the check that they start.
 import ../combobox { Batch, Key, Options, Outcome, Request }
-import ./driver { Driver, batch, batch_with_ids }
+import ./driver { Driver, batch, batch_with_ids, page }
 
 test "Enter asks for pasted text at once, and the answer accepts the option that matches" {
   var driver = Driver.strict("paris")
@@ -71,7 +71,7 @@ test "a stale option doesn't count, and the check fetches no further page" {
   second = driver.wait(0s)[0]
   driver.answer(first, ["Paris"])
   expect driver.popup() == "Paris? (loading)" and driver.status() == "waiting"
-  expect driver.box.receive(second, Batch { suggestions: [], next_page: "2" })
+  expect driver.box.receive(second, page([], "2"))
   expect driver.status() == "no_match" and driver.box.next_poll_in(driver.now) is none
 }
 
