@@ -37,7 +37,7 @@ test "the caret moves by a character, or to an end of the selection or the text"
   expect after_move("|", each(Move.all)) == "|"
 }
 
-test "an offset outside the text or inside a character is refused" {
+test "an offset outside the text or inside a code point is refused" {
   bad = each(-1, 1, 3)
   expect Field.of("é", bad, 0) is none and Field.of("é", 0, bad) is none
   expect Field.of("é", 2, 0) == Field { text: "é", anchor: 2, caret: 0 }

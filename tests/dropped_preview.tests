@@ -64,7 +64,7 @@ test "an option that only reads the same isn't the one that was previewed" {
   expect driver.accepted() == "Parma"
 }
 
-test "nor is another group's option with the same id" {
+test "another group's option with the same id isn't the one that was previewed" {
   var driver = Driver(Options { groups: ["A", "B"] })
   driver.answer(driver.ask("x"), ["one"])
   driver.insert("y")
@@ -75,7 +75,7 @@ test "nor is another group's option with the same id" {
   expect driver.popup() == "B: one" and driver.field() == "one|"
 }
 
-test "an arrow forgets the dropped option" {
+test "an arrow forgets a preview's dropped option" {
   (start, par) = with_parma_dropped()
   var driver = start
   (key, expected) = each((Key.down, "Paris|"), (Key.up, "Palermo|"))
@@ -84,7 +84,7 @@ test "an arrow forgets the dropped option" {
   expect driver.field() == expected and driver.box.highlight is none
 }
 
-test "an edit forgets the dropped option" {
+test "an edit forgets a preview's dropped option" {
   (start, par) = with_parma_dropped()
   var driver = start
   driver.apply(:backspace)
@@ -94,7 +94,7 @@ test "an edit forgets the dropped option" {
 
 type Ending = escape | close | enter | reset
 
-test "Escape, closing, accepting and a reset forget the dropped option" {
+test "Escape, closing, accepting and a reset forget a preview's dropped option" {
   (start, par) = with_parma_dropped()
   var driver = start
   match each(Ending.all) {

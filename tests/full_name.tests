@@ -65,7 +65,7 @@ test "a match isn't highlighted where nothing would complete the text" {
   expect driver.field() == "pen|" and driver.box.highlight is none
 }
 
-test "nor after deleting back to its name" {
+test "a match isn't highlighted after deleting back to its name" {
   var driver = with_pencil_and_pen("pens")
   driver.apply(:backspace)
   expect driver.field() == "pen|" and driver.box.highlight is none
@@ -122,7 +122,7 @@ test "a match that's dropped leaves the typed text, and completes it again when 
   expect driver.accepted() == "<Pen>"
 }
 
-test "if it doesn't come back, a longer option has to wait for the next edit" {
+test "after a match is dropped, a longer option has to wait for the next edit" {
   (start, pe, pen) = with_pen_ahead_of_its_answers()
   var driver = start
   driver.answer(pe, ["Pencil", "Peg"])
@@ -149,7 +149,7 @@ test "a late match doesn't take the highlight from an option that's still listed
   expect driver.field() == "pen[cil]" and driver.popup() == ">Pencil Pen"
 }
 
-test "nor does one from a slower group" {
+test "a match from a slower group doesn't take the highlight from a listed option" {
   var driver = Driver(Options { groups: ["A", "B"] })
   driver.insert("pen")
   requests = driver.wait()

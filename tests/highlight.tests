@@ -92,7 +92,7 @@ test "editing a preview makes it the typed text" {
   expect driver.field() == "12 |Main St"
 }
 
-test "a selection inside a character is refused" {
+test "a selection inside a code point is refused" {
   var driver = Driver()
   driver.insert("é")
   expect not driver.box.select(1, 1) and driver.field() == "é|"
@@ -126,7 +126,7 @@ test "opening the popup again retries what failed" {
   expect driver.popup() == "one"
 }
 
-test "so does pasting the same text again, if that opens the popup" {
+test "pasting the same text again retries what failed, if that opens the popup" {
   var driver = Driver()
   driver.box.report_failure(driver.ask("12 Main St"))
   driver.box.close()
@@ -137,11 +137,11 @@ test "so does pasting the same text again, if that opens the popup" {
 }
 
 test "an empty field can be opened only if it's long enough to look up" {
-  var strict = Driver(), lenient = Driver(Options { min_length: 0 })
-  expect strict.box.press(:down) == :ignored and not strict.box.is_open
-  lenient.box.open()
-  lenient.answer(lenient.wait(0s)[0], ["one"])
-  expect lenient.popup() == "one"
+  var needs_text = Driver(), needs_none = Driver(Options { min_length: 0 })
+  expect needs_text.box.press(:down) == :ignored and not needs_text.box.is_open
+  needs_none.box.open()
+  needs_none.answer(needs_none.wait(0s)[0], ["one"])
+  expect needs_none.popup() == "one"
 }
 
 test "a widget's report that only moves the caret in a preview isn't typing" {

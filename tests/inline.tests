@@ -43,7 +43,7 @@ test "a widget's deletion doesn't complete, even if it's reported as typing" {
   expect driver.field() == drawing
 }
 
-test "nor does one that takes the end off a completion, and leaves some of what was selected" {
+test "a widget's deletion doesn't complete, even if it leaves some of what was selected" {
   var driver = Driver.completing()
   driver.apply(:native(parse_field("pari|"), each(Cause.all)))
   expect driver.field() == "pari|" and driver.box.highlight is none
@@ -141,7 +141,7 @@ test "an edit that changes nothing doesn't turn a completion or a preview into t
   expect driver.field() == "pa|"
 }
 
-test "nor does a widget's echo that has lost the selection's direction" {
+test "an echo that has lost the selection's direction doesn't turn a completion into typed text" {
   var driver = Driver.completing()
   driver.apply(:native(Field { text: "paris", anchor: 5, caret: 2 }, each(Cause.all)))
   expect driver.field() == "pa[ris]" and driver.box.typed.text == "pa"

@@ -41,7 +41,7 @@ test "leaving a preview whose option was dropped restores the typed text" {
   expect driver.status() == "undecided" and driver.field() == "par|" and not driver.box.is_open
 }
 
-test "a strict box then checks that text" {
+test "leaving a preview whose option was dropped checks the typed text" {
   (listed, status, field) = each(("Par", "accepted <Par>", "Par|"), ("Park", "no_match", "par|"))
   (start, par) = with_parma_dropped(Options { is_strict: true })
   var driver = start
@@ -50,7 +50,7 @@ test "a strict box then checks that text" {
   expect driver.status() == status and driver.field() == field and not driver.box.is_open
 }
 
-test "in a strict box, Enter and Tab only restore it, and are handled as Escape is" {
+test "Enter and Tab act as Escape in a preview whose option was dropped" {
   (start, par) = with_parma_dropped(Options { is_strict: true })
   var driver = start
   driver.answer(par, ["Par"])

@@ -19,7 +19,7 @@ test "a completion that a widget echoes in two steps isn't accepted by leaving" 
   expect driver.field() == "pa|" and driver.accepted() is none
 }
 
-test "without the second step, it's a preview" {
+test "a completion whose text a widget echoes without its selection is accepted by leaving" {
   var driver = Driver()
   driver.answer(driver.ask("pa"), ["Paris"])
   driver.apply(:native(parse_field("paris|"), :other))
@@ -36,7 +36,7 @@ test "results can replace a completion whose selection was put back" {
   expect driver.field() == "par[ma]"
 }
 
-test "it stays a preview if the box has taken an answer in between" {
+test "putting back a completion's selection leaves it a preview, once an answer was taken" {
   var driver = Driver.completing()
   par = driver.ask("r")
   driver.press(:end)
@@ -46,7 +46,7 @@ test "it stays a preview if the box has taken an answer in between" {
   expect driver.accepted() == "<Paris>"
 }
 
-test "a request, a failure and an answer that's refused don't count" {
+test "a completion can still be restored after a request, a failure and a refused answer" {
   var driver = Driver()
   p = driver.ask("p")
   driver.answer(p, ["Paris"])
@@ -79,7 +79,7 @@ test "an arrow's preview never becomes a completion" {
   expect driver.accepted() == "<Paris>"
 }
 
-test "not even if it reads the same as the completion that came before it" {
+test "an arrow's preview doesn't become the earlier completion that it reads the same as" {
   var driver = Driver()
   driver.answer(driver.ask("Pa"), ["Paris", "Parma"])
   for key in [Key.end, :down, :up] { driver.press(key) }

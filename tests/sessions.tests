@@ -119,7 +119,7 @@ fn Session.run(edit self, step: Step) {
     :delete => @change(:delete)
     :native(native, cause) => @change(:native(reported(@model.field, native), cause))
     :select(first, second) => {
-      // These may be inside a character, or just outside the text.
+      // These may be inside a code point, or just outside the text.
       anchor = Int(first) % (@model.field.text.size + 3) - 1
       caret = Int(second) % (@model.field.text.size + 3) - 1
       expect @driver.box.select(anchor, caret) == @model.select(anchor, caret)

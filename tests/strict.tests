@@ -12,7 +12,7 @@ test "Enter asks for pasted text at once, and the answer accepts the option that
   expect driver.field() == "Paris|" and not driver.box.is_open
 }
 
-test "the key says so if the check accepts at once" {
+test "Enter and Tab say so if their check accepts at once" {
   var driver = Driver.strict("paris")
   driver.answer(driver.wait()[0], ["Paris Nord", "Paris"])
   expect driver.status() == "undecided"
