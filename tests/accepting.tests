@@ -1,6 +1,7 @@
-import ../combobox { Cause, Key, Suggestion }
+// How a value is accepted in any box: by a key, a click, the program, or the focus leaving.
+import ../combobox { Cause, Key, Options, Suggestion }
 import ../helpers { parse_field }
-import ./driver { Driver }
+import ./driver { Driver, batch_with_ids, with_parma_dropped }
 
 test "Enter and Tab accept the highlighted option, in its own spelling" {
   var driver = Driver.completing()
@@ -76,4 +77,61 @@ test "a widget's report of the accepted text doesn't reopen the popup, wherever 
   driver.press(:enter)
   driver.apply(:native(parse_field("|Paris"), each(Cause.all)))
   expect not driver.box.is_open and driver.field() == "|Paris" and driver.accepted() == "<Paris>"
+}
+
+test "leaving accepts the option that an arrow previewed" {
+  var driver = Driver(Options { is_strict: each(false, true) })
+  driver.answer(driver.ask("p"), ["Paris", "Parma"])
+  driver.press(:down)
+  driver.box.leave()
+  expect driver.accepted() == "<Parma>" and driver.field() == "Parma|" and not driver.box.is_open
+}
+
+test "leaving accepts a completion in which the caret has moved" {
+  var driver = Driver.completing(Options { is_strict: each(false, true) })
+  driver.press(:right)
+  driver.box.leave()
+  expect driver.accepted() == "<Paris>" and driver.field() == "Paris|" and not driver.box.is_open
+}
+
+test "leaving withdraws a completion that the user hasn't touched" {
+  is_strict = each(false, true)
+  var driver = Driver.completing(Options { is_strict })
+  driver.box.leave()
+  expect driver.status() == if is_strict { "no_match" } else { "undecided" }
+  expect driver.accepted() is none and driver.field() == "pa|" and not driver.box.is_open
+}
+
+test "leaving doesn't accept an option that's highlighted but isn't previewed" {
+  var driver = Driver.completing(Options { is_strict: each(false, true) })
+  expect driver.box.receive(driver.ask("r"), batch_with_ids([("Paris", "Lutetia")]))
+  expect driver.popup() == ">Lutetia" and driver.field() == "par|"
+  driver.box.leave()
+  expect driver.accepted() is none and driver.field() == "par|"
+}
+
+test "leaving a preview whose option was dropped restores the typed text" {
+  (start, par) = with_parma_dropped()
+  var driver = start
+  driver.answer(par, ["Par"])
+  driver.box.leave()
+  expect driver.status() == "undecided" and driver.field() == "par|" and not driver.box.is_open
+}
+
+test "leaving keeps the value that was accepted" {
+  var driver = Driver.completing(Options { is_strict: each(false, true) })
+  driver.press(:tab)
+  driver.box.leave()
+  expect driver.accepted() == "<Paris>" and driver.wait().is_empty()
+}
+
+test "a click that's reported after leaving has accepted a preview finds its row gone" {
+  var driver = Driver()
+  driver.apply(:paste("pa"))
+  driver.answer(driver.wait()[0], ["Paris", "Parma"])
+  keys = driver.option_keys()
+  driver.press(:down)
+  driver.box.leave()
+  expect driver.accepted() == "<Paris>"
+  expect not driver.box.choose(keys[1]) and driver.accepted() == "<Paris>"
 }
