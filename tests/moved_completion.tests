@@ -1,5 +1,5 @@
 // The caret moves in a completion, which makes it a preview, and a later move may undo that.
-import ../combobox { Cause, Field, Key }
+import ../combobox { Cause, Field, Key, Options }
 import ../helpers { parse_field }
 import ./driver { Driver, batch }
 
@@ -94,4 +94,30 @@ test "Left goes toward the start of the text, even if that's written from right 
   driver.press(:left)
   expect driver.box.field.anchor == 4 and driver.box.field.caret == 4
   expect driver.box.showing == :preview
+}
+
+test "a selection inside a code point is refused" {
+  var driver = Driver()
+  driver.insert("é")
+  expect not driver.box.select(1, 1) and driver.field() == "é|"
+}
+
+test "the caret moves freely in a preview that reads the same as the typed text" {
+  var driver = Driver(Options { completes_inline: false })
+  driver.answer(driver.ask("one"), ["one"])
+  for key in [Key.down, :home, :end] { driver.press(key) }
+  expect driver.field() == "one|" and driver.box.showing == :preview
+}
+
+test "a widget's report that only moves the caret in a preview isn't typing" {
+  var driver = Driver()
+  driver.answer(driver.ask("pa"), ["Paris", "Parma"])
+  driver.press(:down)
+
+  // Many widgets move their caret to the start when they're given new text.
+  driver.apply(:native(parse_field("|Parma"), each(Cause.all)))
+  expect driver.field() == "|Parma" and driver.popup() == "Paris >Parma"
+  expect driver.wait().is_empty()
+  driver.press(:escape)
+  expect driver.field() == "pa|"
 }

@@ -1,3 +1,4 @@
+// Asking for a group's further pages, by the arrows or by `load_more`.
 import ../combobox { Key, Options, Request }
 import ./driver { Driver, page }
 

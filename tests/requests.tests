@@ -1,3 +1,4 @@
+// When requests are due, how long they're awaited, and what their failure does.
 import ../combobox { Options }
 import ./driver { Driver }
 
@@ -80,4 +81,34 @@ test "`max_delay` also caps `delay`" {
   driver.insert("p")
   expect driver.wait(599ms).is_empty()
   expect driver.wait(1ms).map(request => request.query) == ["p"]
+}
+
+test "only the current request's failure is shown, and it isn't sent again by itself" {
+  var driver = Driver()
+  driver.answer(driver.ask("p"), ["Perth"])
+  older = driver.ask("a")
+  newer = driver.ask("r")
+  driver.box.report_failure(older)
+  expect driver.popup() == "Perth? (loading)"
+  driver.box.report_failure(newer)
+  expect driver.popup() == "Perth? (failed)" and driver.wait().is_empty()
+
+  // The answer may still turn up after its caller has given up on it.
+  driver.answer(newer, ["Paris"])
+  expect driver.popup() == ">Paris"
+}
+
+test "a request that timed out and then fails doesn't fail its second try" {
+  var driver = Driver()
+  first = driver.ask("p")
+  driver.box.report_failure(first)
+  driver.box.load_more(0)
+  second = driver.wait(0s)[0]
+  driver.box.report_failure(first)
+  expect driver.popup() == "(loading)"
+  expect driver.box.is_awaited(second) and not driver.box.is_awaited(first)
+
+  // An answer is as good from either.
+  driver.answer(each(first, second), ["Paris"])
+  expect driver.popup() == ">Paris"
 }

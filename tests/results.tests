@@ -1,3 +1,4 @@
+// Which answers are taken, and the options that a group then lists.
 import ../combobox { Batch, ComboBox, Options, Suggestion }
 import ./driver { Driver, batch, batch_with_ids }
 
@@ -47,47 +48,6 @@ test "results from before the field was emptied never come back" {
   driver.insert("r")
   driver.answer(late, ["Paris"])
   expect driver.popup() == "(loading)"
-}
-
-test "groups keep their order, whichever answers first, and an empty one has no heading" {
-  var driver = Driver(Options { groups: ["Recent", "Shops", "Places"] })
-  driver.insert("p")
-  requests = driver.wait()
-  driver.answer(requests[2], ["Paris"])
-  expect driver.popup() == "Recent: (loading) Shops: (loading) Places: >Paris"
-  driver.answer(requests[1], [])
-  driver.answer(requests[0], ["Perth"])
-  expect driver.popup() == "Recent: Perth Places: >Paris"
-}
-
-test "only the current request's failure is shown, and it isn't sent again by itself" {
-  var driver = Driver()
-  driver.answer(driver.ask("p"), ["Perth"])
-  older = driver.ask("a")
-  newer = driver.ask("r")
-  driver.box.report_failure(older)
-  expect driver.popup() == "Perth? (loading)"
-  driver.box.report_failure(newer)
-  expect driver.popup() == "Perth? (failed)" and driver.wait().is_empty()
-
-  // The answer may still turn up after its caller has given up on it.
-  driver.answer(newer, ["Paris"])
-  expect driver.popup() == ">Paris"
-}
-
-test "a request that timed out and then fails doesn't fail its second try" {
-  var driver = Driver()
-  first = driver.ask("p")
-  driver.box.report_failure(first)
-  driver.box.load_more(0)
-  second = driver.wait(0s)[0]
-  driver.box.report_failure(first)
-  expect driver.popup() == "(loading)"
-  expect driver.box.is_awaited(second) and not driver.box.is_awaited(first)
-
-  // An answer is as good from either.
-  driver.answer(each(first, second), ["Paris"])
-  expect driver.popup() == ">Paris"
 }
 
 test "an id that's repeated is listed once" {

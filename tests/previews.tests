@@ -1,7 +1,92 @@
-// Late results drop the option that's being previewed, and later ones may list it again.
+// The arrows preview options, and late results may move or drop the one that's previewed.
 import ../combobox { Cause, Key, Options }
 import ../helpers { parse_field }
 import ./driver { Driver, batch, batch_with_ids, page, with_parma_dropped }
+
+test "the arrows preview each option in turn, and then what was typed" {
+  var driver = Driver(Options { groups: ["A", "B", "C", "D"] })
+  driver.insert("x")
+  requests = driver.wait()
+  driver.answer(requests[0], ["one", "two"])
+  driver.answer(requests[2], ["three"])
+  for expected in ["one|", "two|", "three|", "x|"] {
+    driver.press(:down)
+    expect driver.field() == expected
+  }
+
+  for expected in ["three|", "two|", "one|", "x|"] {
+    driver.press(:up)
+    expect driver.field() == expected
+  }
+
+  expect driver.wait().is_empty()
+}
+
+test "a preview shows its option's text, and not its id" {
+  var driver = Driver()
+  expect driver.box.receive(driver.ask("x"), batch_with_ids([("fr-75", "Paris")]))
+  driver.press(each(Key.down, Key.up))
+  expect driver.field() == "Paris|" and driver.box.highlight?.id == "fr-75"
+}
+
+test "a preview lasts while a delayed query is sent, and when that fails" {
+  var driver = Driver()
+  driver.answer(driver.ask("x"), ["one"])
+  driver.insert("y")
+  driver.press(:down)
+  request = driver.wait()[0]
+  expect request.query == "xy"
+  expect driver.field() == "one|" and driver.popup() == ">one? (loading)"
+  driver.box.report_failure(request)
+  expect driver.field() == "one|" and driver.popup() == ">one? (failed)"
+}
+
+test "the highlight follows its option when late results move it" {
+  var driver = Driver(Options { groups: ["Recent", "Places"] })
+  driver.insert("x")
+  driver.answer(driver.wait()[1], ["one", "two"])
+  driver.insert("y")
+  requests = driver.wait()
+  driver.press(:down)
+  driver.answer(requests[0], ["one"])
+  expect driver.popup() == "Recent: one Places: >one? two? (loading)"
+  driver.answer(requests[1], ["three", "two", "one"])
+  expect driver.popup() == "Recent: one Places: three two >one"
+}
+
+test "a preview stays in the field when its option is dropped" {
+  var driver = Driver()
+  driver.answer(driver.ask("x"), ["one"])
+  late = driver.ask("y")
+  driver.press(:down)
+  driver.answer(late, ["two"])
+  expect driver.popup() == "two" and driver.field() == "one|"
+  driver.press(:escape)
+  expect driver.field() == "xy|"
+}
+
+test "Escape restores the typed text and selection, even after the caret has moved" {
+  var driver = Driver()
+  driver.answer(driver.ask(" Zoë  "), ["one", "two"])
+  expect driver.box.select(5, 1)
+  driver.press(:down)
+  driver.press(each(Key.down, Key.left, Key.home))
+  expect driver.box.press(:escape) == :handled
+  expect driver.field() == " [Zoë]  " and driver.box.field.caret == 1
+  expect not driver.box.is_open and driver.box.press(:escape) == :ignored
+}
+
+test "editing a preview makes it the typed text" {
+  var driver = Driver()
+  driver.answer(driver.ask("x"), ["Main St"])
+  driver.press(:down)
+  driver.press(:home)
+  expect driver.ask("12 ").query == "12 Main St" and driver.box.highlight is none
+  driver.press(:escape)
+  expect driver.field() == "12 |Main St"
+}
+
+// Results drop the previewed option, and later ones may list it again.
 
 test "a previewed option that comes back is highlighted, and accepted as it's now listed" {
   (start, par) = with_parma_dropped()
