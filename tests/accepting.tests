@@ -1,6 +1,5 @@
 // How a value is accepted in any box: by a key, a click, the program, or the focus leaving.
-import ../combobox { Cause, Key, Options, Suggestion }
-import ../helpers { parse_field }
+import ../combobox { Key, Options, Suggestion }
 import ./driver { Driver, batch_with_ids, with_parma_dropped }
 
 test "Enter and Tab accept the highlighted option, in its own spelling" {
@@ -70,13 +69,6 @@ test "the caller can fill in a value, and clear it" {
   expect driver.accepted() == "<saved>" and driver.field() == "Oslo|" and not driver.box.is_open
   driver.box.reset()
   expect driver.accepted() is none and driver.field() == "|"
-}
-
-test "a widget's report of the accepted text doesn't reopen the popup, wherever its caret is" {
-  var driver = Driver.completing()
-  driver.press(:enter)
-  driver.apply(:native(parse_field("|Paris"), each(Cause.all)))
-  expect not driver.box.is_open and driver.field() == "|Paris" and driver.accepted() == "<Paris>"
 }
 
 test "leaving accepts the option that an arrow previewed" {

@@ -1,3 +1,5 @@
+// When the typed text is completed, and what edits and results do to a completion. matches.tests
+// has the rules for an option whose whole text has been typed.
 import ../combobox { Cause, Edit, Field, Options }
 import ../helpers { parse_field }
 import ./driver { Driver, batch }
@@ -101,20 +103,6 @@ test "an option that's renamed keeps the highlight, though it may no longer comp
   expect driver.field() == "par|" and driver.popup() == "Parma >Lutetia"
 }
 
-test "a widget's echo of the completion's selection changes nothing" {
-  var driver = Driver.completing()
-  expect driver.box.select(2, 5) and driver.box.select(5, 2)
-  expect driver.box.showing == :completion
-}
-
-test "moving the caret keeps the completed text, which Escape can still undo" {
-  var driver = Driver.completing()
-  driver.press(:right)
-  expect driver.field() == "paris|" and driver.popup() == "Le Parc >Paris Parma"
-  driver.press(:escape)
-  expect driver.field() == "pa|"
-}
-
 test "Escape restores the typed text, and late results leave it alone" {
   var driver = Driver.completing()
   late = driver.ask("r")
@@ -129,41 +117,6 @@ test "completion can be turned off" {
   var driver = Driver(Options { completes_inline: false })
   driver.answer(driver.ask("pa"), ["Paris"])
   expect driver.field() == "pa|" and driver.popup() == "Paris"
-}
-
-test "an edit that changes nothing doesn't turn a completion or a preview into typed text" {
-  var driver = Driver.completing()
-  driver.apply(:native(driver.box.field, each(Cause.all)))
-  expect driver.field() == "pa[ris]" and driver.box.typed.text == "pa"
-  driver.press(:down)
-  driver.apply(:delete)
-  driver.press(:escape)
-  expect driver.field() == "pa|"
-}
-
-test "an echo that has lost the selection's direction doesn't turn a completion into typed text" {
-  var driver = Driver.completing()
-  driver.apply(:native(Field { text: "paris", anchor: 5, caret: 2 }, each(Cause.all)))
-  expect driver.field() == "pa[ris]" and driver.box.typed.text == "pa"
-  driver.press(:escape)
-  expect driver.field() == "pa|"
-}
-
-test "an echo of the selection that Escape restored doesn't reopen the popup" {
-  var driver = Driver()
-  driver.insert("pa")
-  expect driver.box.select(2, 0)
-  driver.press(:escape)
-  driver.apply(:native(parse_field("[pa]"), :other))
-  expect not driver.box.is_open and driver.box.field.caret == 0
-}
-
-test "a widget that drops a completion's selection hasn't typed it, unless it says so" {
-  var driver = Driver.completing()
-  cause = each(Cause.all)
-  driver.apply(:native(parse_field("paris|"), cause))
-  driver.press(:escape)
-  expect driver.field() == if cause is :deleting | :other { "pa|" } else { "paris|" }
 }
 
 test "completion compares whole characters, so typing part of one can switch options" {

@@ -1,4 +1,4 @@
-// An option whose whole text has been typed wins the completion over any that only begins with it.
+// A match is an option whose whole text has been typed. It wins the completion over longer options.
 import ../combobox { Edit, Key, Options, Request }
 import ../helpers { parse_field }
 import ./driver { Driver, batch_with_ids, page }
@@ -141,7 +141,8 @@ test "a longer option that the user previews after a match still gets its highli
   expect driver.field() == "Pencil|" and driver.popup() == ">Pencil Pen"
 }
 
-// The tests below keep rule 2 of NOTES.md.
+// A highlighted option that stays listed outranks all of that (rule 2 of NOTES.md).
+
 test "a late match doesn't take the highlight from an option that's still listed" {
   var driver = Driver()
   driver.answer(driver.ask("pe"), ["Pencil"])
