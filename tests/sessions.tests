@@ -40,33 +40,40 @@ table Word     | text: Str {
 type Id = Int where 0 <= it <= 12
 data Found { id: Id, word: Word }
 
+// Chooses one of a list's items, counting from the last, and wraps around. So 0 is the newest
+// request, the last row or group, or the end of a text.
+type Pick = u8
+
+// A byte offset, counting from the start of the field's text. See `offset_in` for one past its end.
+type Offset = u8
+
 // What a text widget did by itself. It may report any cause for it.
 type Native =
   | letter(Letter)
   | backspace
   | delete
-  | cut_short(u8)
+  | cut_short(Pick)
   | echo
   | reversed_echo
-  | reselect(u8, u8)
-  | replace(Word, u8, u8)
+  | reselect(Pick, Pick)
+  | replace(Word, Pick, Pick)
 
-// A u8 picks an offset, or one of the groups, or of the requests or rows so far, counting from the
-// end.
+// One thing that happens to a box. A wait is in milliseconds.
 type Step =
   | letter(Letter)
   | paste(Word)
   | backspace
   | delete
   | native(Native, Cause)
-  | select(u8, u8)
+  | select(Offset, Offset)
   | key(Key)
   | wait(u8)
-  | answer(u8, List<Found>, Bool)
-  | time_out(u8)
-  | click(u8)
+  | answer(Pick, List<Found>, Bool)
+  | time_out(Pick)
+  | click(Pick)
+  // A click on a key that may not be listed, in a group that may not exist.
   | click_any(u8, Id)
-  | load_more(u8)
+  | load_more(Pick)
   | open
   | close
   | leave
@@ -83,13 +90,14 @@ table Delay | time: Duration {
 type Titles = List<Bool> where it.size <= 3
 type Length = Int where 0 <= it <= 3
 
+// Unless it says otherwise, a session has one group, and sends each query at once.
 data Setup {
-  titles: Titles,
-  min_length: Length,
-  delay: Delay,
-  max_delay: Delay,
-  completes_inline: Bool,
-  is_strict: Bool,
+  titles: Titles = [false],
+  min_length: Length = 1,
+  delay: Delay = :instant,
+  max_delay: Delay = :instant,
+  completes_inline: Bool = true,
+  is_strict: Bool = false,
 }
 
 data Session { driver: Driver, model: Model }
@@ -119,9 +127,8 @@ fn Session.run(edit self, step: Step) {
     :delete => @change(:delete)
     :native(native, cause) => @change(:native(reported(@model.field, native), cause))
     :select(first, second) => {
-      // These may be inside a code point, or just outside the text.
-      anchor = Int(first) % (@model.field.text.size + 3) - 1
-      caret = Int(second) % (@model.field.text.size + 3) - 1
+      anchor = offset_in(@model.field.text, first)
+      caret = offset_in(@model.field.text, second)
       expect @driver.box.select(anchor, caret) == @model.select(anchor, caret)
     }
     :key(key) => @press(key)
@@ -175,8 +182,15 @@ fn Session.run(edit self, step: Step) {
   @check()
 }
 
-fn picked<T: Copy>(items: [T], pick: u8) -> T? {
+fn picked<T: Copy>(items: [T], pick: Pick) -> T? {
   if items.is_empty() { none } else { items[items.size - 1 - Int(pick) % items.size] }
+}
+
+// The answer may be inside a code point, or just outside the text, since offsets wrap around from
+// one past its end to -1.
+fn offset_in(text: Str, offset: Offset) -> Int {
+  wrapped = Int(offset) % (text.size + 3)
+  if wrapped == text.size + 2 { -1 } else { wrapped }
 }
 
 fn reported(shown: Field, native: Native) -> Field {
@@ -195,7 +209,7 @@ fn reported(shown: Field, native: Native) -> Field {
   }
 }
 
-fn with_selection(text: Str, anchor: u8, caret: u8) -> Field {
+fn with_selection(text: Str, anchor: Pick, caret: Pick) -> Field {
   offsets = List.filled_by(text.size + 1, at => at).filter(at => text.is_boundary(at))
   Field { text, anchor: picked(offsets, anchor) else 0, caret: picked(offsets, caret) else 0 }
 }
@@ -395,14 +409,7 @@ test "the rules hold in a long session from any seed" (seed: u64, is_strict: Boo
 fn run_lagging_session(seed: u64, is_strict: Bool) {
   var rng = random.new(seed)
   group_count = 1 + rng.below(2)
-  var session = Session(Setup {
-    titles: [true, false][..group_count],
-    min_length: 1,
-    completes_inline: true,
-    delay: :instant,
-    max_delay: :instant,
-    is_strict,
-  })
+  var session = Session(Setup { titles: [true, false][..group_count], is_strict })
 
   for _ in 0..8 {
     for _ in 0..4 {
@@ -447,7 +454,6 @@ fn run_checking_session(seed: u64) -> Set<Text> {
   var session = Session(Setup {
     titles: [true, false, true][..1 + rng.below(3)],
     min_length: rng.below(3),
-    completes_inline: true,
     delay: one_of(edit rng, Delay.all),
     max_delay: :long,
     is_strict: true,
@@ -496,9 +502,6 @@ fn run_spelling_session(seed: u64, is_strict: Bool) {
   var session = Session(Setup {
     titles: [true, false][..1 + rng.below(2)],
     min_length: rng.below(2),
-    completes_inline: true,
-    delay: :instant,
-    max_delay: :instant,
     is_strict,
   })
 
@@ -538,14 +541,7 @@ test "the rules hold in a spelling session from any seed" (seed: u64, is_strict:
 // happen meanwhile, and then all that follows the typed text is selected again.
 fn run_reselecting_session(seed: u64, is_strict: Bool) {
   var rng = random.new(seed)
-  var session = Session(Setup {
-    titles: [false],
-    min_length: 1,
-    completes_inline: true,
-    delay: :instant,
-    max_delay: :instant,
-    is_strict,
-  })
+  var session = Session(Setup { is_strict })
 
   for _ in 0..10 {
     session.run(:reset(:empty))
@@ -566,9 +562,8 @@ fn run_reselecting_session(seed: u64, is_strict: Bool) {
       })
     }
 
-    // A `select` step counts its offsets from just before the text.
-    start = u8(session.model.typed.text.size + 1)
-    end = u8(session.model.field.text.size + 1)
+    start = u8(session.model.typed.text.size)
+    end = u8(session.model.field.text.size)
     session.run(one_of(edit rng, [Step.select(start, end), :select(end, start)]))
     if rng.below(2) == 0 { session.run(:answer(0, random_page(edit rng), false)) }
     session.run(:leave)
