@@ -1,6 +1,6 @@
 // A plain record of what was asked and delivered. From it come the rows that a box should draw, and
 // the requests that it should make.
-import ../combobox { Batch, OptionKey, Options, Request, Suggestion }
+import ../../combobox { Batch, OptionKey, Options, Request, Suggestion }
 
 // A version counts the times that the typed text has changed, and a position is in `Ledger.sent`.
 pub data Sent { request: Request, version: Int, position: Int, has_failed: Bool = false }

@@ -1,7 +1,7 @@
 // What a box should show after each call, written from README.md and NOTES.md. It shares no code
 // with the box, and takes nothing from it but the requests that it made.
 import unicode
-import ../combobox {
+import ../../combobox {
   Accepted, Batch, Edit, Field, Key, OptionKey, Options, Outcome, Rejection, Showing, Suggestion,
 }
 import ./ledger { Ledger, Listed, Sent }
