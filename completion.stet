@@ -109,7 +109,7 @@ internal fn pick<T: Owned>(
 
       match fit(typed, suggestion.text) {
         :exact => return OptionKey { group: index, id: suggestion.id }
-        :longer(_) => if takes_longer and best_longer is none {
+        :longer(_) => if best_longer is none and takes_longer {
           best_longer = OptionKey { group: index, id: suggestion.id }
         }
         :unrelated => {}

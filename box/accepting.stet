@@ -32,7 +32,7 @@ pub fn ComboBox.leave(edit self) {
     if old @showing == :preview and old @highlight is some(shown) {
       @has_accepted((old self).find(shown))
     } else if @is_strict() {
-      // Unlike Tab, it does so even from a dropped preview, since the user won't be pressing again.
+      // Unlike Tab, leaving judges it even from a dropped preview, as the user won't try again.
       @has_judged_typed_text(old self)
     } else {
       @keeps_text_and_value(old self) and identical(@groups, old @groups)

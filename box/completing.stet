@@ -77,7 +77,7 @@ pub spec fn ComboBox.is_restored_by(self, moved: Field) -> Bool {
   @holds_completion() and moved.start() == @typed.text.size and moved.end() == @field.text.size
 }
 
-// A match has completed the text since the last edit, or else completion has stopped.
+// A match has completed the text since the last edit, or else completion has stopped altogether.
 pub spec fn ComboBox.bars_longer_options(self) -> Bool { @completer.candidates() != :any_option }
 
 pub spec fn ComboBox.is_done_completing(self) -> Bool {

@@ -1,4 +1,4 @@
-// Sends each key to the part that handles it.
+// What each key does. arrows.stet, accepting.stet and editing.stet have the details.
 
 part of combobox
 
