@@ -100,7 +100,7 @@ To change the settings, create the box with `ComboBox<T>.new(Options { … })`.
 ## Which option completes the text
 Only typing at the end of the text completes it. Pasting and composing with an input method don't.
 
-A match wins over any option that only begins with the typed text, in any group and on any page. So with Pencil and Pen listed, typing "pen" highlights Pen and adds nothing to the field. Between equals, the highlighted option stays, or else the first in the popup wins.
+A match wins over any option that only begins with the typed text, in any group, on any page and even if it's stale. So with Pencil and Pen listed, typing "pen" highlights Pen and adds nothing to the field. Between equals, the highlighted option stays, or else the first in the popup wins.
 
 Results choose in the same way, but the second promise comes first. If the field already shows "pen[cil]" when Pen arrives, and Pencil is still listed, Enter accepts Pencil.
 

@@ -105,6 +105,7 @@ internal fn pick<T: Owned>(
     invariant not lists_match(typed, groups[..index])
 
     for at, suggestion in group.suggestions {
+      // So a match that's found here is the first one.
       invariant every earlier in group.suggestions[..at] { not is_match(typed, earlier.text) }
 
       match fit(typed, suggestion.text) {
